@@ -1,0 +1,21 @@
+# Notes
+
+## Open questions
+- **May a reset device draw a random number?** The spec wipes "every counter it kept", and leaves
+  open how a new life is recognized. A device with no memory, no clock and no randomness can't tell
+  a replay of its first life from a real conversation, so we assume that it can draw 64 random bits
+  when it boots.
+- **Does the server's storage survive a crash?** We assume so: a crash loses only what a node hasn't
+  saved, and only devices are ever wiped. Restoring the server from an old backup isn't covered.
+
+## Rules that must always hold
+1. **My sensor never goes back to older settings.** A reset blanks it, and the next settings that it
+   takes are at least as new as any that it ever ran.
+2. **Nothing that was sent to a sensor before its reset affects it afterward.**
+3. **A stale report never overrides a newer one.** Of the reports that reached the server, it shows
+   the one that was sent last, even across resets.
+4. **A sensor only runs settings that I asked for,** whole, and never a mix of two versions.
+5. **My change isn't lost.** Once the server has accepted it, only my next change replaces it.
+6. **A sensor catches up.** Once the network settles and it stays awake, it has the latest settings,
+   and the server knows it.
+7. **The same command always prints the same run.**
