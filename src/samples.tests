@@ -1,0 +1,12 @@
+// Values that several modules' tests share.
+import ./protocol { Config, Epoch, Report, Version }
+
+// What an operator has asked for after setting `rate` to 1, then to 2, and so on.
+pub fn config(version: Version) -> Config {
+  if version == 0 { return Config.factory() }
+  Config { version, settings: Frozen.of(Map.of_pairs([("rate", "{version}")])) }
+}
+
+pub fn report(epoch: Epoch, version: Version) -> Report {
+  Report { epoch, config: config(version) }
+}
