@@ -1,0 +1,52 @@
+// The rules that the server follows. It keeps a Twin for each device, and must write the Twin to
+// disk before it sends a reply or confirms a change. So a crash has nothing to lose.
+import ./protocol { Config, Report, ToDevice, ToServer }
+
+// All that the server knows about one device.
+pub type Twin {
+  pub readonly desired: Config = Config.factory(),
+  pub readonly reported: Report? = none,
+  pub readonly epochs_issued: Int where it >= 0 = 0,
+}
+
+// What the server did with a message.
+pub type Outcome = welcomed | recorded | nothing_new | stale
+
+pub fn Twin.new() -> Twin { Twin {} }
+
+// Gives a setting a value, or with none returns it to the factory's.
+pub fn Twin.change(edit self, name: Str, value: Str?) {
+  var settings = copy @desired.settings.value
+  if value is some(text) { settings[name] = text } else { _ = settings.swap_remove(name) }
+  @desired = Config { version: @desired.version + 1, settings: Frozen.of(settings) }
+}
+
+// Epochs come first, because a reset takes a device's version back to 0.
+fn is_before(a: Report, b: Report) -> Bool {
+  a.epoch < b.epoch or (a.epoch == b.epoch and a.config.version < b.config.version)
+}
+
+// Returns the outcome and the reply.
+pub fn Twin.receive(edit self, message: ToServer) -> (Outcome, ToDevice?) {
+  match message {
+    // This may be a late hello from a life that has ended, so `reported` has to stay as it is. Only
+    // a report shows that a device took the epoch.
+    :hello(nonce) => {
+      @epochs_issued += 1
+      (:welcomed, :welcome(nonce, @epochs_issued))
+    }
+    :report(report) => {
+      if @reported is some(held) {
+        if is_before(report, held) { return (:stale, none) }
+        if not is_before(held, report) { return (:nothing_new, @update_for(report)) }
+      }
+
+      @reported = report
+      (:recorded, @update_for(report))
+    }
+  }
+}
+
+fn Twin.update_for(self, report: Report) -> ToDevice? {
+  if report.config.version < @desired.version { :update(report.epoch, @desired) } else { none }
+}

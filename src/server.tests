@@ -1,0 +1,47 @@
+import ./samples { config, report }
+
+fn twin_wanting(version: Int) -> Twin {
+  var twin = Twin.new()
+  for rate in 1..=version { twin.change("rate", "{rate}") }
+  twin
+}
+
+test "each change makes a new version, and leaves the other settings alone" {
+  var twin = twin_wanting(2)
+  twin.change("mode", "eco")
+  expect twin.desired.settings.value == Map.of_pairs([("rate", "2"), ("mode", "eco")])
+  twin.change("rate", none)
+  expect twin.desired.settings.value == Map.of_pairs([("mode", "eco")])
+  expect twin.desired.version == 4
+}
+
+test "every hello gets a new epoch, and none disturbs the report" {
+  var twin = twin_wanting(1)
+  expect twin.receive(:hello(7)) == (:welcomed, :welcome(7, 1))
+  _ = twin.receive(:report(report(1, 1)))
+  expect twin.receive(:hello(7)) == (:welcomed, :welcome(7, 2))
+  expect twin.reported == report(1, 1)
+}
+
+test "an update is sent for every check-in until the device has it" {
+  var twin = twin_wanting(2)
+  expect twin.receive(:report(report(1, 0))) == (:recorded, :update(1, config(2)))
+  expect twin.receive(:report(report(1, 0))) == (:nothing_new, :update(1, config(2)))
+  expect twin.receive(:report(report(1, 2))) == (:recorded, none)
+  expect twin.receive(:report(report(1, 2))) == (:nothing_new, none)
+}
+
+test "a blank report from a new life replaces a higher version from the old one, for good" {
+  var twin = twin_wanting(5)
+  _ = twin.receive(:report(report(1, 4)))
+  expect twin.receive(:report(report(2, 0))) == (:recorded, :update(2, config(5)))
+  expect twin.receive(:report(report(1, 5))) == (:stale, none)
+  expect twin.reported == report(2, 0)
+}
+
+test "within a life, a report of an older version is stale" {
+  var twin = twin_wanting(5)
+  _ = twin.receive(:report(report(1, 4)))
+  expect twin.receive(:report(report(1, 3))) == (:stale, none)
+  expect twin.reported == report(1, 4)
+}
