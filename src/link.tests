@@ -1,0 +1,107 @@
+import ./protocol { Report }
+import ./samples { config, report }
+
+// The device checks in, and each message arrives at once. Returns how many there were.
+fn Link.talk(edit self) -> Int {
+  var next: Serial? = @check_in(), count = 0
+  while next is some(serial) {
+    next = @deliver(serial).reply
+    count += 1
+  }
+
+  count
+}
+
+test "a new device catches up in five messages, and then checks in with one" {
+  var link = Link.new(1)
+  link.change("rate", "1")
+  expect not link.is_in_sync()
+  expect link.talk() == 5
+  expect link.is_in_sync() and link.twin.reported == report(1, 1)
+  expect link.talk() == 1
+}
+
+test "replaying a whole earlier life does nothing to a reset device" {
+  var link = Link.new(1)
+  link.change("rate", "1")
+  _ = link.talk()
+  link.change("rate", "2")
+  _ = link.talk()
+  link.reset(2)
+  for serial in 1..=link.last_sent { _ = link.deliver(serial) }
+
+  // That drew new replies from the server, which are no better.
+  for serial in 1..=link.last_sent { _ = link.deliver(serial) }
+  expect link.device.saved is none
+  _ = link.talk()
+  expect link.is_in_sync() and link.device.config() == config(2)
+}
+
+test "a late hello from a dead life doesn't lock out the living one" {
+  var link = Link.new(1)
+  late_hello = link.check_in()
+  link.reset(2)
+  _ = link.talk()
+  _ = link.deliver(late_hello)
+  link.change("rate", "1")
+  _ = link.talk()
+  expect link.is_in_sync()
+}
+
+test "a crash keeps the settings and the epoch" {
+  var link = Link.new(1)
+  link.change("rate", "1")
+  _ = link.talk()
+  link.restart(2)
+  expect link.is_in_sync() and link.talk() == 1
+}
+
+// `deliver` and `lose` count back from the newest message, and wrap around.
+type Step = change | check_in | talk | restart | reset | deliver(u8) | lose(u8)
+
+// Checks the rules from outside, knowing only the order in which things happened.
+test "the rules hold whatever the network does" (steps: List<Step>) {
+  var link = Link.new(0), changes = 0, newest_run = 0, reset_after = 0
+  var latest_heard: Report? = none, latest_heard_serial = 0
+  for index, step in steps {
+    var next: Serial? = none
+    match step {
+      :change => {
+        changes += 1
+        link.change("rate", "{changes}")
+      }
+      :check_in => _ = link.check_in()
+      :talk => next = link.check_in()
+      :restart => link.restart(u64(index + 1))
+      :reset => {
+        link.reset(u64(index + 1))
+        reset_after = link.last_sent
+      }
+      :deliver(back) => if link.last_sent > 0 { next = link.last_sent - back % link.last_sent }
+      :lose(back) => if link.last_sent > 0 { link.forget(link.last_sent - back % link.last_sent) }
+    }
+
+    while next is some(serial) and link.in_flight.has(serial) {
+      before = link.device
+      reply = link.deliver(serial).reply
+      if link.in_flight[serial] is :to_server(:report(heard)) and serial > latest_heard_serial {
+        latest_heard = heard
+        latest_heard_serial = serial
+      }
+
+      running = link.device.config()
+      if running != before.config() {
+        expect running.version >= newest_run and running == config(running.version)
+        newest_run = running.version
+      }
+
+      if serial <= reset_after { expect link.device == before }
+      expect link.twin.reported == latest_heard
+      next = if step is :talk { reply } else { none }
+    }
+  }
+
+  expect link.talk() <= 5
+  expect link.device.config() == config(changes)
+  expect link.twin.reported?.config == config(changes)
+}
