@@ -1,7 +1,7 @@
 // One device, the server's record of it, and the messages between them. The caller plays the
 // network: it may deliver any message in flight, at any time, any number of times, or never.
 import ./device { Device }
-import ./protocol { Nonce, ToDevice, ToServer }
+import ./protocol { Config, Epoch, Nonce, Report, ToDevice, ToServer }
 import ./server { Twin }
 
 pub type Message = to_server(ToServer) | to_device(ToDevice)
@@ -17,6 +17,48 @@ pub type Link {
   pub readonly device: Device,
   pub readonly in_flight: Map<Serial, Message> = Map(),
   pub readonly last_sent: Serial = 0,
+
+  // What an onlooker would remember. These take no space, and no node can read them.
+  newest_run: ProofOnly<Int> = proof_only(0),  // The highest version that the device ever ran.
+  last_epoch: ProofOnly<Int> = proof_only(0),  // The last epoch that the device took, in any life.
+  reset_after: ProofOnly<Serial> = proof_only(0),  // The last message sent before the last reset.
+}
+  // Rule 1: unless a reset has left it blank, the device runs the newest version that it ever ran.
+  claim @device.config().version == @newest_run or @device.config().version == 0
+
+  // The rest is why the rules hold.
+  claim 0 <= @newest_run <= @twin.desired.version
+  claim 0 <= @last_epoch <= @twin.epochs_issued
+  claim 0 <= @reset_after <= @last_sent
+  claim if @device.saved is some(saved) { saved.epoch == @last_epoch }
+  claim every serial, message in @in_flight {
+    1 <= serial <= @last_sent and @is_possible(message, serial <= @reset_after)
+  }
+
+// What is known of any message in flight.
+spec fn Link.is_possible(self, message: Message, is_from_past_life: Bool) -> Bool {
+  match message {
+    :to_server(:hello(_)) => true
+    :to_server(:report(report)) =>
+      report.epoch <= @last_epoch and not (is_from_past_life and @is_current(report.epoch))
+
+    // A welcome that the device would take was written in this life, so its epoch is a new one.
+    :to_device(:welcome(nonce, epoch)) => epoch <= @twin.epochs_issued
+      and if @device.saved is none and nonce == @device.nonce {
+        epoch > @last_epoch and not is_from_past_life
+      }
+
+    // So an update with that epoch was written after the reset, when nothing older was wanted.
+    :to_device(:update(epoch, config)) => epoch <= @last_epoch
+      and config.version <= @twin.desired.version
+      and if @is_current(epoch) {
+        not is_from_past_life and (config.version >= @newest_run or @device.config().version > 0)
+      }
+  }
+}
+
+spec fn Link.is_current(self, epoch: Epoch) -> Bool {
+  @device.saved is some(saved) and saved.epoch == epoch
 }
 
 pub fn Link.new(nonce: Nonce) -> Link { Link { device: Device.boot(none, nonce) } }
@@ -38,6 +80,9 @@ pub fn Link.change(edit self, name: Str, value: Str?) { @twin.change(name, value
 pub fn Link.restart(edit self, nonce: Nonce) {
   require @is_fresh(nonce)
 
+  // A crash loses no settings.
+  claim identical(@device.saved, old @device.saved)
+
   @device = Device.boot(@device.saved, nonce)
 }
 
@@ -45,7 +90,10 @@ pub fn Link.restart(edit self, nonce: Nonce) {
 pub fn Link.reset(edit self, nonce: Nonce) {
   require @is_fresh(nonce)
 
+  claim @device.saved is none and @reset_after == @last_sent
+
   @device = Device.boot(none, nonce)
+  @reset_after = proof_only(@last_sent)
 }
 
 pub fn Link.check_in(edit self) -> Serial {
@@ -58,7 +106,16 @@ pub fn Link.check_in(edit self) -> Serial {
 pub fn Link.deliver(edit self, serial: Serial) -> Delivery {
   require @in_flight.has(serial)
 
+  // Rule 1: no message takes the device back, whether to an older version or to a blank one.
+  claim @device.config().version >= (old @device).config().version
+  claim @newest_run == max(old @newest_run, @device.config().version)
+
+  // Rule 2: nothing that was sent before a reset affects the device after it.
+  claim if serial <= @reset_after { identical(@device, old @device) }
+
   (outcome, reply) = hand_over(@in_flight[serial], edit @twin, edit @device)
+  @newest_run = proof_only(max(@newest_run, @device.config().version))
+  @last_epoch = proof_only(@device.saved?.epoch else @last_epoch)
   message = reply else return Delivery { outcome, reply: none }
   @last_sent += 1
   @in_flight[@last_sent] = message
