@@ -19,6 +19,8 @@ pub type Link {
   pub readonly last_sent: Serial = 0,
 
   // What an onlooker would remember. These take no space, and no node can read them.
+  asked_for: ProofOnly<List<Config>> = proof_only([Config.factory()]),  // Every version so far.
+  last_heard: ProofOnly<Serial> = proof_only(0),  // The last-sent report that reached the server.
   newest_run: ProofOnly<Int> = proof_only(0),  // The highest version that the device ever ran.
   last_epoch: ProofOnly<Int> = proof_only(0),  // The last epoch that the device took, in any life.
   reset_after: ProofOnly<Serial> = proof_only(0),  // The last message sent before the last reset.
@@ -26,7 +28,16 @@ pub type Link {
   // Rule 1: unless a reset has left it blank, the device runs the newest version that it ever ran.
   claim @device.config().version == @newest_run or @device.config().version == 0
 
+  // Rule 4: the device runs exactly what the operator asked for at some point.
+  claim @was_asked_for(@device.config())
+
+  // Rule 5: the server wants what the operator asked for last.
+  claim @asked_for.size == @twin.desired.version + 1 and @was_asked_for(@twin.desired)
+
   // The rest is why the rules hold.
+  claim @was_asked_for(Config.factory())
+  claim 0 <= @last_heard <= @last_sent
+  claim if @twin.reported is some(held) { @was_reported(held) } else { @last_heard == 0 }
   claim 0 <= @newest_run <= @twin.desired.version
   claim 0 <= @last_epoch <= @twin.epochs_issued
   claim 0 <= @reset_after <= @last_sent
@@ -35,12 +46,41 @@ pub type Link {
     1 <= serial <= @last_sent and @is_possible(message, serial <= @reset_after)
   }
 
+  // The order of epochs and versions agrees with the order in which the reports were sent.
+  claim every first, earlier in @in_flight {
+    every second, later in @in_flight {
+      if first <= second and earlier is :to_server(:report(a)) and later is :to_server(:report(b)) {
+        is_in_order(a, b)
+      }
+    }
+  }
+  claim every serial, message in @in_flight {
+    if message is :to_server(:report(report)) and @twin.reported is some(held) {
+      if serial <= @last_heard { is_in_order(report, held) } else { is_in_order(held, report) }
+    }
+  }
+
+spec fn is_in_order(a: Report, b: Report) -> Bool {
+  a.epoch <= b.epoch and if a.epoch == b.epoch { a.config.version <= b.config.version }
+}
+
+spec fn Link.was_asked_for(self, config: Config) -> Bool {
+  config.version < @asked_for.size and identical(@asked_for[config.version], config)
+}
+
+// What is known of any report that the device has sent.
+spec fn Link.was_reported(self, report: Report) -> Bool {
+  report.epoch <= @last_epoch
+    and @was_asked_for(report.config)
+    and if @device.saved is some(saved) { is_in_order(report, saved) }
+}
+
 // What is known of any message in flight.
 spec fn Link.is_possible(self, message: Message, is_from_past_life: Bool) -> Bool {
   match message {
     :to_server(:hello(_)) => true
     :to_server(:report(report)) =>
-      report.epoch <= @last_epoch and not (is_from_past_life and @is_current(report.epoch))
+      @was_reported(report) and not (is_from_past_life and @is_current(report.epoch))
 
     // A welcome that the device would take was written in this life, so its epoch is a new one.
     :to_device(:welcome(nonce, epoch)) => epoch <= @twin.epochs_issued
@@ -50,7 +90,7 @@ spec fn Link.is_possible(self, message: Message, is_from_past_life: Bool) -> Boo
 
     // So an update with that epoch was written after the reset, when nothing older was wanted.
     :to_device(:update(epoch, config)) => epoch <= @last_epoch
-      and config.version <= @twin.desired.version
+      and @was_asked_for(config)
       and if @is_current(epoch) {
         not is_from_past_life and (config.version >= @newest_run or @device.config().version > 0)
       }
@@ -74,7 +114,17 @@ pub fn Link.is_fresh(self, nonce: Nonce) -> Bool {
   @in_flight.all((_, message) => not (message is :to_device(:welcome(used, _)) and used == nonce))
 }
 
-pub fn Link.change(edit self, name: Str, value: Str?) { @twin.change(name, value) }
+pub fn Link.change(edit self, name: Str, value: Str?) {
+  // Rule 5: a change makes a new version, which differs from the last in that setting alone.
+  claim @asked_for == old @asked_for + [@twin.desired]
+  claim @twin.desired.settings.get(name) == value
+  claim every other: Text {
+    other == name or @twin.desired.settings.get(other) == (old @twin).desired.settings.get(other)
+  }
+
+  @twin.change(name, value)
+  @asked_for = proof_only(@asked_for + [@twin.desired])
+}
 
 // The device boots after a crash.
 pub fn Link.restart(edit self, nonce: Nonce) {
@@ -113,9 +163,26 @@ pub fn Link.deliver(edit self, serial: Serial) -> Delivery {
   // Rule 2: nothing that was sent before a reset affects the device after it.
   claim if serial <= @reset_after { identical(@device, old @device) }
 
+  // Rule 3: the server takes a report exactly when it was sent after every other that has arrived.
+  claim if (old @in_flight)[serial] is :to_server(:report(report)) and serial > old @last_heard {
+    identical(@twin.reported, some(report)) and @last_heard == serial
+  } else {
+    identical(@twin.reported, (old @twin).reported) and @last_heard == old @last_heard
+  }
+
+  // Rule 5: no message changes what the operator wants.
+  claim identical(@twin.desired, (old @twin).desired)
+
   (outcome, reply) = hand_over(@in_flight[serial], edit @twin, edit @device)
   @newest_run = proof_only(max(@newest_run, @device.config().version))
   @last_epoch = proof_only(@device.saved?.epoch else @last_epoch)
+  @last_heard = proof_only(
+    if @in_flight[serial] is :to_server(:report(_)) {
+      max(@last_heard, serial)
+    } else {
+      @last_heard
+    },
+  )
   message = reply else return Delivery { outcome, reply: none }
   @last_sent += 1
   @in_flight[@last_sent] = message
