@@ -173,6 +173,15 @@ pub fn Link.deliver(edit self, serial: Serial) -> Delivery {
   // Rule 5: no message changes what the operator wants.
   claim identical(@twin.desired, (old @twin).desired)
 
+  // Rule 6: once a device has caught up, no late message undoes that.
+  claim if (old self).is_in_sync() { @is_in_sync() }
+
+  // Rule 6: each message of an exchange leads to the next, and the last leaves the two in sync.
+  spec hops = (old self).hops_to_sync(serial)
+  claim if hops > 0 {
+    if result.reply is some(next) { 0 < @hops_to_sync(next) < hops } else { @is_in_sync() }
+  }
+
   (outcome, reply) = hand_over(@in_flight[serial], edit @twin, edit @device)
   @newest_run = proof_only(max(@newest_run, @device.config().version))
   @last_epoch = proof_only(@device.saved?.epoch else @last_epoch)
@@ -191,6 +200,42 @@ pub fn Link.deliver(edit self, serial: Serial) -> Delivery {
 
 // The network has no more copies of this message.
 pub fn Link.forget(edit self, serial: Serial) { _ = @in_flight.swap_remove(serial) }
+
+// What a settled network does: the device checks in, and each message arrives at once.
+pub fn Link.catch_up(edit self) {
+  // Rule 6: whatever happened before, one check-in and at most five messages are enough.
+  claim @is_in_sync() and identical(@twin.desired, (old @twin).desired)
+  claim @last_sent <= old @last_sent + 5
+  claim terminates
+
+  var serial = @check_in()
+  loop {
+    invariant 0 < @hops_to_sync(serial) <= old @last_sent + 6 - @last_sent
+    invariant identical(@twin.desired, (old @twin).desired)
+    decreases @hops_to_sync(serial)
+
+    serial = @deliver(serial).reply else return
+  }
+}
+
+// How many deliveries, starting with this one, bring the two in sync. It's 0 for a message that's
+// gone or out of date.
+spec fn Link.hops_to_sync(self, serial: Serial) -> Int {
+  message = @in_flight.get(serial) else return 0
+  is_behind = @device.config().version < @twin.desired.version
+  match message {
+    :to_server(:hello(nonce)) if @device.saved is none and nonce == @device.nonce => 5
+    :to_device(:welcome(nonce, _)) if @device.saved is none and nonce == @device.nonce => 4
+    :to_server(:report(report)) if identical(@device.saved, some(report)) => if is_behind {
+      3
+    } else {
+      1
+    }
+    :to_device(:update(epoch, config))
+      if is_behind and @is_current(epoch) and config.version == @twin.desired.version => 2
+    else => 0
+  }
+}
 
 fn hand_over(message: Message, edit twin: Twin, edit sensor: Device) -> (Outcome, Message?) {
   match message {

@@ -1,15 +1,11 @@
 import ./protocol { Report }
 import ./samples { config, report }
 
-// The device checks in, and each message arrives at once. Returns how many there were.
+// Returns how many messages it took to catch up.
 fn Link.talk(edit self) -> Int {
-  var next: Serial? = @check_in(), count = 0
-  while next is some(serial) {
-    next = @deliver(serial).reply
-    count += 1
-  }
-
-  count
+  sent_before = @last_sent
+  @catch_up()
+  @last_sent - sent_before
 }
 
 test "a new device catches up in five messages, and then checks in with one" {
