@@ -1,0 +1,99 @@
+// A server and its devices, any of which may be off. Scripts and random runs both drive this, and
+// it reaches the nodes only through each device's Link, so what's proved there holds for them.
+import random
+import ./link { Link, Serial }
+
+// A position in `World.sensors`.
+pub type SensorId = Int
+
+pub type Power = awake | asleep | down
+pub data Sensor { name: Text, power: Power, link: Link }
+
+// Something that happens to one device, or to its settings or messages.
+pub type Action =
+  | change(Text, Text?)  // The operator gives a setting a value, or with none clears it.
+  | wake
+  | check_in
+  | sleep
+  | crash
+  | restart
+  | reset
+  | deliver(Serial)
+  | lose(Serial)
+
+// Why an action did nothing.
+pub type Obstacle = server_down | device_asleep | device_down
+
+pub type Outcome = done | handled(link.Outcome) | blocked(Obstacle)
+pub data Effect { outcome: Outcome = :done, sent: Serial? = none }
+
+pub type World {
+  pub readonly sensors: List<Sensor> = [],
+
+  // The server saves each Twin before it acts on it, so being down is all that a crash does.
+  pub is_server_up: Bool = true,
+  nonces: random.Rng,
+}
+
+pub fn World.new(take nonces: random.Rng) -> World { World { nonces } }
+
+// The device starts blank and asleep.
+pub fn World.add_sensor(edit self, name: Str) -> SensorId {
+  @sensors.push(Sensor { name, power: :asleep, link: Link.new(@nonces.next()) })
+  @sensors.size - 1
+}
+
+pub fn World.apply(edit self, id: SensorId, action: Action) -> Effect {
+  if @obstacle(@sensors[id], action) is some(obstacle) {
+    return Effect { outcome: :blocked(obstacle) }
+  }
+
+  edit sensor = @sensors[id]
+  match action {
+    :change(name, value) => sensor.link.change(name, value)
+    :wake | :check_in => return sensor.wake()
+    :sleep => sensor.power = :asleep
+    :crash => sensor.power = :down
+    :restart => {
+      sensor.link.restart(@nonces.next())
+      return sensor.wake()
+    }
+    :reset => {
+      sensor.link.reset(@nonces.next())
+      return sensor.wake()
+    }
+    :deliver(serial) => {
+      delivery = sensor.link.deliver(serial)
+      return Effect { outcome: :handled(delivery.outcome), sent: delivery.reply }
+    }
+    :lose(serial) => sensor.link.forget(serial)
+  }
+
+  Effect {}
+}
+
+fn Sensor.wake(edit self) -> Effect {
+  @power = :awake
+  Effect { sent: @link.check_in() }
+}
+
+fn World.obstacle(self, sensor: Sensor, action: Action) -> Obstacle? {
+  at_server: Obstacle? = if @is_server_up { none } else { :server_down }
+  at_device: Obstacle? = match sensor.power {
+    :awake => none
+    :asleep => :device_asleep
+    :down => :device_down
+  }
+
+  match action {
+    :change(_, _) => at_server
+    :deliver(serial) => if sensor.link.in_flight[serial] is :to_server(_) {
+      at_server
+    } else {
+      at_device
+    }
+    :check_in => at_device
+    :wake | :sleep | :crash => if sensor.power is :down { :device_down } else { none }
+    :restart | :reset | :lose(_) => none
+  }
+}

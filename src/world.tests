@@ -1,0 +1,50 @@
+// Device 0 is awake, and message 2 is its welcome.
+fn world_with_welcome() -> World {
+  var world = World.new(random.new(1))
+  _ = world.apply(world.add_sensor("porch"), :wake)
+  _ = world.apply(0, :deliver(1))
+  world
+}
+
+test "a sleeping device neither hears nor speaks, until it wakes" {
+  var world = world_with_welcome()
+  _ = world.apply(0, :sleep)
+  expect world.apply(0, each(:deliver(2), :check_in)).outcome == :blocked(:device_asleep)
+  _ = world.apply(0, :wake)
+  expect world.apply(0, :deliver(2)).outcome == :handled(:at_device(:joined))
+}
+
+test "a crashed device does nothing, and has lost its nonce when it restarts" {
+  var world = world_with_welcome()
+  _ = world.apply(0, :crash)
+  expect world.apply(0, each(:deliver(2), :wake, :sleep)).outcome == :blocked(:device_down)
+  expect world.apply(0, :restart) == Effect { sent: 3 }
+  expect world.apply(0, :deliver(2)).outcome == :handled(:at_device(:not_for_this_life))
+}
+
+test "a restart keeps what the device saved, and a reset wipes it" {
+  var world = world_with_welcome()
+  _ = world.apply(0, :deliver(2))
+  _ = world.apply(0, :restart)
+  expect world.sensors[0].link.device.saved is not none
+  _ = world.apply(0, :reset)
+  expect world.sensors[0].link.device.saved is none
+}
+
+test "a crashed server refuses changes and misses messages, but what it sent still arrives" {
+  var world = world_with_welcome()
+  twin = world.sensors[0].link.twin
+  world.is_server_up = false
+  expect world.apply(0, each(:change("rate", "1"), :deliver(1))).outcome == :blocked(:server_down)
+  expect world.sensors[0].link.twin == twin
+  expect world.apply(0, :deliver(2)).outcome == :handled(:at_device(:joined))
+}
+
+test "one device's change and reset leave another alone" {
+  var world = world_with_welcome()
+  porch = world.sensors[0].link
+  attic = world.add_sensor("attic")
+  _ = world.apply(attic, :change("rate", "1"))
+  _ = world.apply(attic, :reset)
+  expect world.sensors[0].link.twin == porch.twin and world.sensors[0].link.device == porch.device
+}
