@@ -1,0 +1,94 @@
+// Puts what happens in a world, and how things stand, into words.
+import unicode
+import ./link { Link, Message, Serial }
+import ./protocol { Config, Report }
+import ./world { Action, Effect, Obstacle, Outcome, Sensor, World }
+
+// Describes an action that has just been applied to this sensor.
+pub fn event(sensor: Sensor, action: Action, effect: Effect) -> Text {
+  var line = "{sensor.name}: {action_text(sensor.link, action)}"
+  match effect.outcome {
+    :done => if action is :change(_, _) {
+      line.add(": wants {config_text(sensor.link.twin.desired)}")
+    }
+    :handled(outcome) => line.add(": {outcome_text(outcome)}")
+    :blocked(obstacle) => line.add(": fails, {obstacle_text(obstacle)}")
+  }
+
+  if effect.sent is some(serial) { line.add("; sends {numbered_message(sensor.link, serial)}") }
+  line
+}
+
+// Describes a crash or a restart that has just happened.
+pub fn server_event(world: World) -> Str {
+  if world.is_server_up { "server: restarts" } else { "server: crashes" }
+}
+
+// A table with a row for each device. Every line ends with a newline.
+pub fn status(world: World) -> Text {
+  var rows: List<List<Text>> = [["device", "power", "desired", "running", "reported", "in sync"]]
+  for sensor in world.sensors {
+    rows.push([
+      sensor.name,
+      sensor.power.name,
+      config_text(sensor.link.twin.desired),
+      sensor.link.device.saved.map(report_text) else "blank",
+      sensor.link.twin.reported.map(report_text) else "nothing",
+      if sensor.link.is_in_sync() { "yes" } else { "no" },
+    ])
+  }
+
+  unicode.format_table(rows, [])
+}
+
+fn action_text(pair: Link, action: Action) -> Text {
+  match action {
+    :change(name, some(value)) => "operator sets {name}={value}"
+    :change(name, none) => "operator clears {name}"
+    :wake => "wakes"
+    :check_in => "checks in"
+    :sleep => "sleeps"
+    :crash => "crashes"
+    :restart => "restarts"
+    :reset => "is factory reset"
+    :deliver(serial) => "delivery of {numbered_message(pair, serial)}"
+    :lose(serial) => "#{serial} is lost"
+  }
+}
+
+table outcome_text(outcome: link.Outcome) -> Str {
+  :at_server(:welcomed)          => "server issues an epoch"
+  :at_server(:recorded)          => "server records it"
+  :at_server(:nothing_new)       => "server knew that"
+  :at_server(:stale)             => "server ignores it as stale"
+  :at_device(:joined)            => "device joins"
+  :at_device(:applied)           => "device applies it"
+  :at_device(:nothing_new)       => "device ignores it as nothing new"
+  :at_device(:not_for_this_life) => "device ignores it as meant for its past self"
+}
+
+table obstacle_text(obstacle: Obstacle) -> Str {
+  :server_down   => "the server is down"
+  :device_asleep => "the device is asleep"
+  :device_down   => "the device is down"
+}
+
+fn numbered_message(pair: Link, serial: Serial) -> Text {
+  "#{serial} {message_text(pair.in_flight[serial])}"
+}
+
+fn message_text(message: Message) -> Text {
+  match message {
+    :to_server(:hello(nonce)) => "hello({nonce.hex(16)})"
+    :to_server(:report(report)) => "report(epoch {report.epoch}, v{report.config.version})"
+    :to_device(:welcome(nonce, epoch)) => "welcome({nonce.hex(16)}, epoch {epoch})"
+    :to_device(:update(epoch, config)) => "update(epoch {epoch}, v{config.version})"
+  }
+}
+
+fn report_text(report: Report) -> Text { "epoch {report.epoch}, {config_text(report.config)}" }
+
+fn config_text(config: Config) -> Text {
+  pairs = config.settings.keys().sorted().map(name => "{name}={config.settings[name]}")
+  "v{config.version} [{pairs.join(" ")}]"
+}
