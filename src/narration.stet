@@ -20,8 +20,16 @@ pub fn event(sensor: Sensor, action: Action, effect: Effect) -> Text {
 }
 
 // Describes a crash or a restart that has just happened.
-pub fn server_event(world: World) -> Str {
+pub fn server_event(world: World) -> Text {
   if world.is_server_up { "server: restarts" } else { "server: crashes" }
+}
+
+// The time since the start of a run, as in 01:02:03.456.
+pub fn clock(time: Duration) -> Text {
+  hours = time / 1h
+  minutes = time / 1m % 60
+  seconds = time / 1s % 60
+  "{hours.zero_pad(2)}:{minutes.zero_pad(2)}:{seconds.zero_pad(2)}.{(time.ms() % 1000).zero_pad(3)}"
 }
 
 // A table with a row for each device. Every line ends with a newline.

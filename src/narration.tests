@@ -24,3 +24,6 @@ test "events and the status table say what happened" {
     "attic   asleep  v0 []                 blank                          nothing         no",
   ]
 }
+
+expect clock(0s) == "00:00:00.000"
+expect clock(100h + 2m + 3s + 45ms) == "100:02:03.045"

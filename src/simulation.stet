@@ -1,0 +1,270 @@
+// A random run, which depends on nothing but its Plan. Trouble goes on for the plan's duration.
+// Then the network settles, and every node comes up and stays awake. Messages that were already
+// held up keep arriving after that.
+import random { Rng }
+import ./agenda { Agenda }
+import ./link { Serial }
+import ./narration
+import ./network { Faults, Span }
+import ./tally { Tally }
+import ./world { Action, Effect, SensorId, World }
+
+const check_in_period = 2s
+const awake_time = 10s
+const mean_sleep = 5m
+const max_downtime = 2m
+
+// How long devices get to catch up, once the network has settled.
+pub const grace = awake_time
+
+// Events are timed in whole milliseconds, so they can't come more often than this.
+pub type PerHour = Int where 0 <= it <= 3_600_000
+pub type DeviceCount = Int where it >= 1
+
+pub data Plan {
+  seed: Int,
+  devices: DeviceCount,
+  duration: Span,
+  faults: Faults,
+  changes: PerHour,  // The rates are for each node.
+  crashes: PerHour,
+  resets: PerHour,
+}
+
+pub data Ending {
+  world: World,
+  tally: Tally,
+
+  // How long after settling every device was in sync. It's none if one wasn't when the grace ran
+  // out, or after the last message.
+  catch_up_time: Duration?,
+}
+
+// These happen again and again, at random.
+type Trouble = change(SensorId) | crash(SensorId) | reset(SensorId) | crash_server
+
+type Event =
+  | trouble(Trouble)
+  | restart_server
+  | alarm(SensorId, Int)  // The number tells a device's current alarm from those it replaced.
+  | arrival(SensorId, Serial)
+  | settle
+  | deadline
+
+// What the simulation keeps beside each device.
+type Schedule {
+  alarm: Int = 0,
+  sleep_at: Duration = 0s,
+  copies: Map<Serial, Int> = Map(),  // How many copies of each message have yet to arrive.
+
+  // A gateway holds the messages for a sleeping device, and passes them on when it wakes.
+  held: List<Serial> = [],
+}
+
+type Simulation {
+  plan: Plan,
+  world: World,
+  rng: Rng,
+  is_traced: Bool,
+  agenda: Agenda<Event> = Agenda.new(),
+  schedules: List<Schedule> = [],
+  tally: Tally = Tally {},
+  unprinted: Text = "",
+  is_settled: Bool = false,
+  last_news_at: Duration = 0s,  // When the server last recorded a report.
+  met_deadline: Bool = false,
+}
+
+// If `is_traced`, this passes `print` a line for each event.
+pub fn run<E>(plan: Plan, is_traced: Bool, print: fn(Str) fails E) -> Ending {
+  var simulation = Simulation.new(plan, is_traced)
+  while simulation.agenda.next() is some(event) {
+    simulation.handle(event)
+    if not simulation.unprinted.is_empty() { print(replace(edit simulation.unprinted, "")) }
+  }
+
+  simulation.ending()
+}
+
+fn Simulation.new(plan: Plan, is_traced: Bool) -> Simulation {
+  var simulation = Simulation {
+    plan,
+    world: World.new(random.stream(plan.seed, 0)),
+    rng: random.stream(plan.seed, 1),
+    is_traced,
+  }
+
+  simulation.agenda.schedule(plan.duration, :settle)
+  simulation.plan_trouble(:crash_server)
+  for number in 1..=plan.devices { simulation.add_sensor("sensor{number}") }
+  simulation
+}
+
+fn Simulation.add_sensor(edit self, name: Str) {
+  id = @world.add_sensor(name)
+  @schedules.push(Schedule {})
+  @set_alarm(id, @up_to(mean_sleep))
+  @plan_trouble(:change(id))
+  @plan_trouble(:crash(id))
+  @plan_trouble(:reset(id))
+}
+
+fn Simulation.handle(edit self, event: Event) {
+  match event {
+    :trouble(trouble) => {
+      @cause(trouble)
+      @plan_trouble(trouble)
+    }
+    :restart_server => @switch_server(true)
+    :alarm(id, alarm) => if alarm == @schedules[id].alarm { @ring(id) }
+    :arrival(id, serial) => @arrive(id, serial)
+    :settle => @settle()
+    :deadline => @met_deadline = @is_in_sync()
+  }
+}
+
+fn Simulation.plan_trouble(edit self, trouble: Trouble) {
+  rate = match trouble {
+    :change(_) => @plan.changes
+    :crash(_) | :crash_server => @plan.crashes
+    :reset(_) => @plan.resets
+  }
+
+  if rate == 0 { return }
+  gap = network.time_between(edit @rng, 1ms, 2h / rate - 1ms)
+  if @agenda.now + gap < @plan.duration { @agenda.schedule(gap, :trouble(trouble)) }
+}
+
+fn Simulation.cause(edit self, trouble: Trouble) {
+  match trouble {
+    :change(id) => _ = @act(id, random_change(edit @rng))
+    :reset(id) => @rouse(id, :reset)
+    :crash(id) => if @world.sensors[id].power is not :down {
+      _ = @act(id, :crash)
+      @set_alarm(id, @up_to(max_downtime))
+    }
+    :crash_server => if @world.is_server_up {
+      @switch_server(false)
+      @agenda.schedule(@up_to(max_downtime), :restart_server)
+    }
+  }
+}
+
+fn random_change(edit rng: Rng) -> Action {
+  names = ["gain", "rate", "threshold"]
+  name = names[rng.below(names.size)]
+  if network.happens(edit rng, 10) { return :change(name, none) }
+  :change(name, "{rng.between(1, 99)}")
+}
+
+fn Simulation.switch_server(edit self, is_up: Bool) {
+  if @world.is_server_up == is_up { return }
+  @world.is_server_up = is_up
+  if not is_up { @tally.server_crashes += 1 }
+  @note(narration.server_event(@world))
+}
+
+// Each device has one alarm, so this replaces any that's set.
+fn Simulation.set_alarm(edit self, id: SensorId, delay: Duration) {
+  @schedules[id].alarm += 1
+  @agenda.schedule(delay, :alarm(id, @schedules[id].alarm))
+}
+
+fn Simulation.ring(edit self, id: SensorId) {
+  match @world.sensors[id].power {
+    :down => @rouse(id, :restart)
+    :asleep => @rouse(id, :wake)
+    :awake if @agenda.now < @schedules[id].sleep_at => {
+      _ = @act(id, :check_in)
+      @set_alarm(id, check_in_period)
+    }
+
+    // Once settled, it only listens, so that no check-in could mend what a late message broke.
+    :awake => if not @is_settled {
+      _ = @act(id, :sleep)
+      @set_alarm(id, @up_to(mean_sleep * 2))
+    }
+  }
+}
+
+// Applies an action that leaves the device awake.
+fn Simulation.rouse(edit self, id: SensorId, action: Action) {
+  _ = @act(id, action)
+  @schedules[id].sleep_at = @agenda.now + awake_time
+  @set_alarm(id, check_in_period)
+  for serial in replace(edit @schedules[id].held, []) {
+    @agenda.schedule(network.latency(edit @rng), :arrival(id, serial))
+  }
+}
+
+fn Simulation.act(edit self, id: SensorId, action: Action) -> Effect {
+  effect = @world.apply(id, action)
+  @tally.count(action, effect)
+  if @is_traced { @note(narration.event(@world.sensors[id], action, effect)) }
+  if effect.sent is some(serial) { @send(id, serial) }
+  effect
+}
+
+fn Simulation.send(edit self, id: SensorId, serial: Serial) {
+  faults = if @is_settled { Faults {} } else { @plan.faults }
+  times = faults.travel_times(edit @rng)
+  @tally.count_copies(times)
+  if times.is_empty() {
+    _ = @act(id, :lose(serial))
+    return
+  }
+
+  @schedules[id].copies[serial] = times.size
+  for time in times { @agenda.schedule(time, :arrival(id, serial)) }
+}
+
+fn Simulation.arrive(edit self, id: SensorId, serial: Serial) {
+  sensor = @world.sensors[id]
+  if sensor.power is :asleep and sensor.link.in_flight[serial] is :to_device(_) {
+    @schedules[id].held.push(serial)
+    return
+  }
+
+  if @act(id, :deliver(serial)).outcome is :handled(:at_server(:recorded)) {
+    @last_news_at = @agenda.now
+  }
+
+  // Forgetting a message after its last copy keeps a long run's memory flat.
+  @schedules[id].copies[serial] -= 1
+  if @schedules[id].copies[serial] == 0 {
+    _ = @schedules[id].copies.swap_remove(serial)
+    _ = @world.apply(id, :lose(serial))
+  }
+}
+
+fn Simulation.settle(edit self) {
+  @is_settled = true
+  @note("network: settles")
+  @switch_server(true)
+  for id in 0..@plan.devices {
+    @rouse(id, match @world.sensors[id].power {
+      :down => :restart
+      :asleep => :wake
+      :awake => :check_in
+    })
+  }
+
+  @agenda.schedule(grace, :deadline)
+}
+
+fn Simulation.is_in_sync(self) -> Bool { @world.sensors.all(sensor => sensor.link.is_in_sync()) }
+
+fn Simulation.ending(self) -> Ending {
+  // A device comes into sync when the server records its last report, which may be before settling.
+  time = max(@last_news_at - @plan.duration, 0s)
+  catch_up_time: Duration? = if @met_deadline and @is_in_sync() { time } else { none }
+  Ending { world: @world, tally: @tally, catch_up_time }
+}
+
+fn Simulation.up_to(edit self, longest: Duration) -> Duration {
+  network.time_between(edit @rng, 0s, longest)
+}
+
+fn Simulation.note(edit self, line: Str) {
+  if @is_traced { @unprinted.add("{narration.clock(@agenda.now)} {line}\n") }
+}

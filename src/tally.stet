@@ -1,0 +1,40 @@
+// Counts what happened in a random run.
+import ./network
+import ./world { Action, Effect }
+
+pub data Tally {
+  sent: Int = 0,
+  lost: Int = 0,
+  extra_copies: Int = 0,
+  delayed: Int = 0,
+  missed: Int = 0,  // Copies that reached a node that was down.
+  changes: Int = 0,
+  refused_changes: Int = 0,
+  device_crashes: Int = 0,
+  server_crashes: Int = 0,
+  resets: Int = 0,
+  updates_applied: Int = 0,
+  stale_reports: Int = 0,
+  past_life_messages: Int = 0,
+}
+
+pub fn Tally.count(edit self, action: Action, effect: Effect) {
+  match (action, effect.outcome) {
+    (:change(_, _), :done) => @changes += 1
+    (:change(_, _), :blocked(_)) => @refused_changes += 1
+    (:crash, :done) => @device_crashes += 1
+    (:reset, :done) => @resets += 1
+    (:deliver(_), :blocked(_)) => @missed += 1
+    (_, :handled(:at_device(:applied))) => @updates_applied += 1
+    (_, :handled(:at_device(:not_for_this_life))) => @past_life_messages += 1
+    (_, :handled(:at_server(:stale))) => @stale_reports += 1
+    else => {}
+  }
+}
+
+// Counts one message, given how long each of its copies will take.
+pub fn Tally.count_copies(edit self, times: [Duration]) {
+  @sent += 1
+  if times.is_empty() { @lost += 1 } else { @extra_copies += times.size - 1 }
+  @delayed += times.count(time => time > network.max_latency)
+}
