@@ -78,3 +78,40 @@ test "a script that's missing or isn't text is refused" with scenarios {
       == CommandResult { exit_code: 2, stderr: "reconcile: line 1: the line isn't UTF-8\n" }
   })
 }
+
+test "a run with no trouble only has its devices join" with scenarios {
+  with_tool(() => {
+    result = run_command("run --devices 2 --duration 0s")
+    expect result.exit_code == 0 and result.stderr == ""
+
+    // Each sends a hello, is welcomed and reports, and then checks in four more times.
+    expect result.stdout.lines()[0].words().list() == ["messages", "sent", "14"]
+    expect result.stdout.count("yes") == 2
+    expect result.stdout.ends_with("after the network settled, and stayed so.\n")
+  })
+}
+
+test "each option reaches the run, and --trace only adds lines" with scenarios {
+  faults = Faults { loss: 10, repeat: 30, delay: 50, max_delay: 7m }
+  plan = Plan { seed: 9, devices: 2, duration: 1h, faults, changes: 20, crashes: 4, resets: 8 }
+  summary = simulation.run(plan, false, _ => {}).tally.summary()
+  command = "run --seed 9 --devices 2 --duration 1h --loss 10 --repeat 30 --delay 50"
+    + " --max-delay 7m --changes 20 --crashes 4 --resets 8"
+  with_tool(() => {
+    plain = run_command(command).stdout
+    traced = run_command("{command} --trace").stdout
+    expect plain.starts_with(summary)
+    expect traced.ends_with("\n\n{plain}") and traced.contains("01:00:00.000 network: settles\n")
+  })
+}
+
+test "an option that's out of range is refused" with scenarios {
+  option = each("--loss 101", "--devices 0", "--duration -1s", "--resets 3600001", "--changes -1")
+  with_tool(() => {
+    result = run_command("run {option}")
+    expect result.exit_code == 2 and result.stdout == ""
+    expect result.stderr.starts_with("reconcile: {option.cut(' ').0} ")
+  })
+}
+
+expect verdict(none) == (1, "FAILED: a device didn't catch up and stay in sync.")

@@ -73,3 +73,13 @@ test "every run ends in sync, within five hops of settling" (
   expect ending.world.sensors.sum(sensor => sensor.link.device.config().version)
     == ending.tally.changes
 }
+
+test "a device that's behind at the deadline fails the run, even if it catches up later" {
+  var simulation = Simulation.new(Plan { ..rough_plan(1), duration: 0s }, false)
+  while simulation.agenda.next() is some(event) {
+    if event is :settle { simulation.handle(:deadline) }
+    if event is not :deadline { simulation.handle(event) }
+  }
+
+  expect simulation.is_in_sync() and simulation.ending().catch_up_time is none
+}

@@ -1,4 +1,5 @@
 // Counts what happened in a random run.
+import unicode
 import ./network
 import ./world { Action, Effect }
 
@@ -37,4 +38,25 @@ pub fn Tally.count_copies(edit self, times: [Duration]) {
   @sent += 1
   if times.is_empty() { @lost += 1 } else { @extra_copies += times.size - 1 }
   @delayed += times.count(time => time > network.max_latency)
+}
+
+// Every line ends with a newline.
+pub fn Tally.summary(self) -> Text {
+  rows: List<List<Text>> = [
+    ["messages sent", "{@sent}"],
+    ["  lost", "{@lost}"],
+    ["  extra copies", "{@extra_copies}"],
+    ["  copies delayed", "{@delayed}"],
+    ["  copies that found a node down", "{@missed}"],
+    ["changes accepted", "{@changes}"],
+    ["changes refused while the server was down", "{@refused_changes}"],
+    ["server crashes", "{@server_crashes}"],
+    ["device crashes", "{@device_crashes}"],
+    ["factory resets", "{@resets}"],
+    ["updates applied", "{@updates_applied}"],
+    ["messages for a past self, ignored", "{@past_life_messages}"],
+    ["stale reports, ignored", "{@stale_reports}"],
+  ]
+
+  unicode.format_table(rows, [:left, :right])
 }

@@ -55,10 +55,12 @@ pub fn World.apply(edit self, id: SensorId, action: Action) -> Effect {
     :sleep => sensor.power = :asleep
     :crash => sensor.power = :down
     :restart => {
+      // allow(slow-guard): it checks that the nonce is fresh, among this device's messages alone.
       sensor.link.restart(@nonces.next())
       return sensor.wake()
     }
     :reset => {
+      // allow(slow-guard): it checks that the nonce is fresh, among this device's messages alone.
       sensor.link.reset(@nonces.next())
       return sensor.wake()
     }

@@ -1,0 +1,24 @@
+#!/bin/sh
+# Runs the built program, $PROGRAM, in an empty folder. A run exits with 1 if a device is left behind.
+set -eu
+
+# Two processes print the same run.
+"$PROGRAM" run --seed 5 --trace > first
+"$PROGRAM" run --seed 5 --trace > second
+cmp first second
+
+# Many seeds, on a network that's much worse than the default.
+for seed in $(seq 100); do
+  "$PROGRAM" run --seed "$seed" --duration 2h --loss 40 --repeat 60 --delay 60 --max-delay 1h \
+    --changes 30 --crashes 10 --resets 20 > out || { echo "seed $seed failed"; exit 1; }
+done
+
+# A large fleet, a year, the highest rates and a delay of thousands of years.
+"$PROGRAM" run --devices 10000 --duration 30m > out
+test "$(grep -c ' yes' out)" = 10000
+"$PROGRAM" run --devices 1 --duration 8760h > out
+"$PROGRAM" run --duration 2s --changes 3600000 --crashes 3600000 --resets 3600000 > out
+"$PROGRAM" run --duration 1h --max-delay 300000000h > out
+
+printf 'device a\nset a rate 5\nsync a\nshow\n' | "$PROGRAM" play > out
+tail -n 1 out | grep -q '^a .* yes'
