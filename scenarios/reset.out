@@ -19,11 +19,11 @@ porch: delivery of #10 welcome(bf6e1f784956452a, epoch 2): device joins; sends #
 porch: delivery of #11 report(epoch 2, v0): server records it; sends #12 update(epoch 2, v2)
 porch: delivery of #8 report(epoch 1, v2): server ignores it as stale
 porch: delivery of #4 update(epoch 1, v1): device ignores it as meant for its past self
-device  power  desired       running         reported        in sync
-porch   awake  v2 [rate=30]  epoch 2, v0 []  epoch 2, v0 []  no
+device  power  in sync  desired  reported     running
+porch   awake  no       v2       epoch 2, v0  v0 []
 porch: wakes; sends #13 report(epoch 2, v0)
 porch: delivery of #13 report(epoch 2, v0): server knew that; sends #14 update(epoch 2, v2)
 porch: delivery of #14 update(epoch 2, v2): device applies it; sends #15 report(epoch 2, v2)
 porch: delivery of #15 report(epoch 2, v2): server records it
-device  power  desired       running                reported               in sync
-porch   awake  v2 [rate=30]  epoch 2, v2 [rate=30]  epoch 2, v2 [rate=30]  yes
+device  power  in sync  desired  reported     running
+porch   awake  yes      v2       epoch 2, v2  v2 [rate=30]

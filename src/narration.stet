@@ -34,15 +34,15 @@ pub fn clock(time: Duration) -> Text {
 
 // A table with a row for each device. Every line ends with a newline.
 pub fn status(world: World) -> Text {
-  var rows: List<List<Text>> = [["device", "power", "desired", "running", "reported", "in sync"]]
+  var rows: List<List<Text>> = [["device", "power", "in sync", "desired", "reported", "running"]]
   for sensor in world.sensors {
     rows.push([
       sensor.name,
       sensor.power.name,
-      config_text(sensor.link.twin.desired),
-      sensor.link.device.saved.map(report_text) else "blank",
-      sensor.link.twin.reported.map(report_text) else "nothing",
       if sensor.link.is_in_sync() { "yes" } else { "no" },
+      "v{sensor.link.twin.desired.version}",
+      sensor.link.twin.reported.map(report_text) else "nothing",
+      config_text(sensor.link.device.config()),
     ])
   }
 
@@ -88,13 +88,13 @@ fn numbered_message(pair: Link, serial: Serial) -> Text {
 fn message_text(message: Message) -> Text {
   match message {
     :to_server(:hello(nonce)) => "hello({nonce.hex(16)})"
-    :to_server(:report(report)) => "report(epoch {report.epoch}, v{report.config.version})"
+    :to_server(:report(report)) => "report({report_text(report)})"
     :to_device(:welcome(nonce, epoch)) => "welcome({nonce.hex(16)}, epoch {epoch})"
     :to_device(:update(epoch, config)) => "update(epoch {epoch}, v{config.version})"
   }
 }
 
-fn report_text(report: Report) -> Text { "epoch {report.epoch}, {config_text(report.config)}" }
+fn report_text(report: Report) -> Text { "epoch {report.epoch}, v{report.config.version}" }
 
 fn config_text(config: Config) -> Text {
   pairs = config.settings.keys().sorted().map(name => "{name}={config.settings[name]}")

@@ -19,9 +19,9 @@ test "events and the status table say what happened" {
   expect narrate(edit place, :deliver(4))
     == "porch: delivery of #4 update(epoch 1, v2): device applies it; sends #5 report(epoch 1, v2)"
   expect status(place).lines() == [
-    "device  power   desired               running                        reported        in sync",
-    "porch   awake   v2 [mode=eco rate=5]  epoch 1, v2 [mode=eco rate=5]  epoch 1, v0 []  no",
-    "attic   asleep  v0 []                 blank                          nothing         no",
+    "device  power   in sync  desired  reported     running",
+    "porch   awake   no       v2       epoch 1, v0  v2 [mode=eco rate=5]",
+    "attic   asleep  no       v0       nothing      v0 []",
   ]
 }
 
