@@ -105,6 +105,13 @@ pub fn Link.new(nonce: Nonce) -> Link { Link { device: Device.boot(none, nonce) 
 
 // Whether the device has the latest settings, and the server knows that it does.
 pub fn Link.is_in_sync(self) -> Bool {
+  claim if result {
+    @device.config() == @twin.desired
+      and @twin.reported is some(held)
+      and held.config == @twin.desired
+      and @is_current(held.epoch)
+  }
+
   saved = @device.saved else return false
   saved.config == @twin.desired and @twin.reported == saved
 }
@@ -122,6 +129,8 @@ pub fn Link.change(edit self, name: Str, value: Str?) {
     other == name or @twin.desired.settings.get(other) == (old @twin).desired.settings.get(other)
   }
 
+  claim identical(@device, old @device) and identical(@twin.reported, (old @twin).reported)
+
   @twin.change(name, value)
   @asked_for = proof_only(@asked_for + [@twin.desired])
 }
@@ -131,7 +140,7 @@ pub fn Link.restart(edit self, nonce: Nonce) {
   require @is_fresh(nonce)
 
   // A crash loses no settings.
-  claim identical(@device.saved, old @device.saved)
+  claim identical(@device.saved, old @device.saved) and identical(@twin, old @twin)
 
   @device = Device.boot(@device.saved, nonce)
 }
@@ -140,13 +149,15 @@ pub fn Link.restart(edit self, nonce: Nonce) {
 pub fn Link.reset(edit self, nonce: Nonce) {
   require @is_fresh(nonce)
 
-  claim @device.saved is none and @reset_after == @last_sent
+  claim @device.saved is none and @reset_after == @last_sent and identical(@twin, old @twin)
 
   @device = Device.boot(none, nonce)
   @reset_after = proof_only(@last_sent)
 }
 
 pub fn Link.check_in(edit self) -> Serial {
+  claim identical(@device, old @device) and identical(@twin, old @twin)
+
   @last_sent += 1
   @in_flight[@last_sent] = :to_server(@device.check_in())
   @last_sent
@@ -199,7 +210,11 @@ pub fn Link.deliver(edit self, serial: Serial) -> Delivery {
 }
 
 // The network has no more copies of this message.
-pub fn Link.forget(edit self, serial: Serial) { _ = @in_flight.swap_remove(serial) }
+pub fn Link.forget(edit self, serial: Serial) {
+  claim identical(@device, old @device) and identical(@twin, old @twin)
+
+  _ = @in_flight.swap_remove(serial)
+}
 
 // What a settled network does: the device checks in, and each message arrives at once.
 pub fn Link.catch_up(edit self) {
@@ -223,14 +238,11 @@ pub fn Link.catch_up(edit self) {
 spec fn Link.hops_to_sync(self, serial: Serial) -> Int {
   message = @in_flight.get(serial) else return 0
   is_behind = @device.config().version < @twin.desired.version
+  after_report = if is_behind { 2 } else { 0 }
   match message {
     :to_server(:hello(nonce)) if @device.saved is none and nonce == @device.nonce => 5
     :to_device(:welcome(nonce, _)) if @device.saved is none and nonce == @device.nonce => 4
-    :to_server(:report(report)) if identical(@device.saved, some(report)) => if is_behind {
-      3
-    } else {
-      1
-    }
+    :to_server(:report(report)) if identical(@device.saved, some(report)) => 1 + after_report
     :to_device(:update(epoch, config))
       if is_behind and @is_current(epoch) and config.version == @twin.desired.version => 2
     else => 0
