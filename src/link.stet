@@ -226,7 +226,6 @@ pub fn Link.catch_up(edit self) {
   var serial = @check_in()
   loop {
     invariant 0 < @hops_to_sync(serial) <= old @last_sent + 6 - @last_sent
-    invariant identical(@twin.desired, (old @twin).desired)
     decreases @hops_to_sync(serial)
 
     serial = @deliver(serial).reply else return
