@@ -19,3 +19,19 @@
 6. **A sensor catches up.** Once the network settles and it stays awake, it has the latest settings,
    and the server knows it.
 7. **The same command always prints the same run.**
+
+## Other rules
+- The server never speaks first. A change waits for the device's next check-in.
+- The server learns of a reset from the new life's first report. Until then it shows the old life's.
+- A change is refused while the server is down, and isn't tried again.
+- Every accepted change makes a new version, even if it sets a value that was already there.
+- Epochs can skip numbers, since a repeated or late hello uses one up.
+- A device is "in sync" when it has joined, runs the desired version, and the server holds that very
+  report. So one that has never checked in isn't, even if nothing was ever set.
+- In `run`, a device sleeps for up to 10 minutes, and is then awake for 10 seconds, checking in
+  every 2. A crashed node is down for up to 2 minutes, and misses what arrives meanwhile.
+- In `run`, a message takes 20 to 500 ms unless it's delayed. A gateway holds messages for a sleeping
+  device until it wakes. In `play` there's no gateway, and the delivery fails.
+- When the network settles, every node comes up, and devices have 10 seconds to catch up. They then
+  only listen, until the last delayed message has arrived, and have to be in sync still.
+- `play` stops at the first bad line, after printing what the earlier lines did.
