@@ -29,7 +29,8 @@
 - A device is "in sync" when it has joined, runs the desired version, and the server holds that very
   report. So one that has never checked in isn't, even if nothing was ever set.
 - In `run`, a device sleeps for up to 10 minutes, and is then awake for 10 seconds, checking in
-  every 2. A crashed node is down for up to 2 minutes, and misses what arrives meanwhile.
+  every 2. Its first sleep lasts up to 5 minutes.
+- In `run`, a crashed node is down for up to 2 minutes, and misses what arrives meanwhile.
 - In `run`, a message takes 20 to 500 ms unless it's delayed. A gateway holds messages for a sleeping
   device until it wakes. In `play` there's no gateway, and the delivery fails.
 - When the network settles, every node comes up, and devices have 10 seconds to catch up. They then

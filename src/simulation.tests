@@ -83,3 +83,127 @@ test "a device that's behind at the deadline fails the run, even if it catches u
 
   expect simulation.is_in_sync() and simulation.ending().catch_up_time is none
 }
+
+// The tests below read the trace, as a user would. Their numbers come from NOTES.md, and not from
+// the simulation's constants.
+data Line { at: Duration, node: Text, text: Text }
+
+fn trace_lines(plan: Plan) -> List<Line> {
+  traced(plan).1.lines().map(line => parse_line(line) else panic("not a line of a trace"))
+}
+
+// Reads a line such as "01:02:03.456 sensor1: sleeps".
+fn parse_line(line: Str) -> Line? {
+  (clock, some(rest)) = line.cut(' ') else return none
+  (node, some(text)) = rest.cut_text(": ") else return none
+  [hours, minutes, ms] =
+    clock.replace(".", "").split(':').filter_map(part => part.to_int()) else return none
+  Line { at: 1h * hours + 1m * minutes + 1ms * ms, node, text }
+}
+
+type State = awake | asleep | down
+
+// The state that this line puts its node in, if any.
+fn Line.state(self) -> State? {
+  match @text.cut(';').0 {
+    "wakes" | "restarts" | "is factory reset" => :awake
+    "sleeps" => :asleep
+    "crashes" => :down
+    else => none
+  }
+}
+
+// How long the node stayed in this state, each time that it entered it.
+fn spells(lines: [Line], node: Str, state: State) -> List<Duration> {
+  turns = lines.filter(line => line.node == node and line.state() is not none)
+  var lengths = List<Duration>()
+  for i in 1..turns.size {
+    if turns[i - 1].state() == state { lengths.push(turns[i].at - turns[i - 1].at) }
+  }
+
+  lengths
+}
+
+// Whether the times come within a tenth of both 0 and the limit, and none is over it.
+fn ranges_up_to(times: [Duration], limit: Duration) -> Bool {
+  times.any(time => time < limit / 10)
+    and times.any(time => time > limit * 9 / 10)
+    and times.all(time => time <= limit)
+}
+
+// One device and no trouble.
+fn calm_plan(duration: Span) -> Plan {
+  Plan { seed: 1, devices: 1, duration, faults: Faults {}, changes: 0, crashes: 0, resets: 0 }
+}
+
+test "a device sleeps for up to 10 minutes" {
+  expect ranges_up_to(spells(trace_lines(calm_plan(12h)), "sensor1", :asleep), 10m)
+}
+
+test "devices first wake within 5 minutes of the start" {
+  lines = trace_lines(Plan { ..calm_plan(6m), devices: 100 })
+  firsts = lines.filter(line => line.text.starts_with("wakes; sends #1 "))
+  expect firsts.size == 100 and ranges_up_to(firsts.map(line => line.at), 5m)
+}
+
+test "a crashed node is down for up to 2 minutes" {
+  lines = trace_lines(Plan { ..calm_plan(12h), crashes: 10 })
+  for node in ["sensor1", "server"] { expect ranges_up_to(spells(lines, node, :down), 2m) }
+}
+
+test "a device that wakes or boots checks in every 2 seconds, and sleeps after 10" {
+  plan = Plan { ..rough_plan(1), duration: 3h, resets: 60 }
+  deeds = trace_lines(plan).filter(
+    line => line.node == "sensor2"
+      and line.at < plan.duration
+      and (line.state() is not none or line.text.starts_with("checks in"))
+  )
+  var woke_at = 0s, due: Duration? = none
+  for line in deeds {
+    // Only a crash or a reset may come before the next thing that's due.
+    if line.text == "crashes" or line.text.starts_with("is factory reset") {
+      expect line.at <= (due else line.at)
+    } else if line.state() == :awake {
+      expect due is none
+    } else {
+      expect due == line.at and (line.text == "sleeps") == (line.at == woke_at + 10s)
+    }
+
+    if line.state() == :awake { woke_at = line.at }
+    due = if line.state() is some(:asleep | :down) { none } else { line.at + 2s }
+  }
+}
+
+test "a message for a sleeping device waits, and arrives within 500 ms of its waking" {
+  faults = Faults { delay: 100, max_delay: 1h }
+  var simulation = Simulation.new(Plan { ..calm_plan(3h), faults }, true)
+  var released = List<(Serial, Duration)>()
+  while simulation.agenda.next() is some(event) {
+    held = simulation.schedules[0].held
+    simulation.handle(event)
+    if simulation.world.sensors[0].power is :awake {
+      for serial in held { released.push((serial, simulation.agenda.now)) }
+    }
+  }
+
+  expect released.size > 10 and not simulation.unprinted.contains("the device is asleep")
+  lines = simulation.unprinted.lines().filter_map(parse_line)
+  for (serial, woke_at) in released {
+    expect lines.filter(line => line.text.starts_with("delivery of #{serial} ")) is [line]
+      and 20ms <= line.at - woke_at <= 500ms
+  }
+}
+
+test "after settling nothing fails, and each device checks in five times and then only listens" {
+  plan = Plan { ..rough_plan(each(1..=10)), duration: 10m, crashes: 60 }
+  lines = trace_lines(plan).filter(line => line.at >= plan.duration)
+  expect lines[0] == Line { at: 10m, node: "network", text: "settles" }
+  for word in ["fails", "lost", "crashes", "sleeps", "reset", "operator"] {
+    expect not lines.any(line => line.text.contains(word))
+  }
+
+  for node in ["sensor1", "sensor2"] {
+    check_ins = lines.filter(line => line.node == node and not line.text.starts_with("delivery"))
+    expect check_ins.map(line => line.at - plan.duration) == [0s, 2s, 4s, 6s, 8s]
+  }
+}
