@@ -31,6 +31,7 @@
 - In `run`, a device sleeps for up to 10 minutes, and is then awake for 10 seconds, checking in
   every 2. Its first sleep lasts up to 5 minutes.
 - In `run`, a crashed node is down for up to 2 minutes, and misses what arrives meanwhile.
+- In `run`, a rate is an average, however short the run. A crash that finds its node down is skipped.
 - In `run`, a message takes 20 to 500 ms unless it's delayed. A gateway holds messages for a sleeping
   device until it wakes. In `play` there's no gateway, and the delivery fails.
 - When the network settles, every node comes up, and devices have 10 seconds to catch up. They then

@@ -95,7 +95,7 @@ fn Simulation.new(plan: Plan, is_traced: Bool) -> Simulation {
   }
 
   simulation.agenda.schedule(plan.duration, :settle)
-  simulation.plan_trouble(:crash_server)
+  simulation.plan_trouble(:crash_server, is_first: true)
   for number in 1..=plan.devices { simulation.add_sensor("sensor{number}") }
   simulation
 }
@@ -104,9 +104,9 @@ fn Simulation.add_sensor(edit self, name: Str) {
   id = @world.add_sensor(name)
   @schedules.push(Schedule {})
   @set_alarm(id, @up_to(mean_sleep))
-  @plan_trouble(:change(id))
-  @plan_trouble(:crash(id))
-  @plan_trouble(:reset(id))
+  @plan_trouble(:change(id), is_first: true)
+  @plan_trouble(:crash(id), is_first: true)
+  @plan_trouble(:reset(id), is_first: true)
 }
 
 fn Simulation.handle(edit self, event: Event) {
@@ -123,7 +123,7 @@ fn Simulation.handle(edit self, event: Event) {
   }
 }
 
-fn Simulation.plan_trouble(edit self, trouble: Trouble) {
+fn Simulation.plan_trouble(edit self, trouble: Trouble, is_first: Bool = false) {
   rate = match trouble {
     :change(_) => @plan.changes
     :crash(_) | :crash_server => @plan.crashes
@@ -131,8 +131,20 @@ fn Simulation.plan_trouble(edit self, trouble: Trouble) {
   }
 
   if rate == 0 { return }
-  gap = network.time_between(edit @rng, 1ms, 2h / rate - 1ms)
+  var gap = random_gap(edit @rng, rate)
+
+  // A run starts partway through a gap, and what's left of it is spread like the shorter of two.
+  if is_first { gap = min(gap, random_gap(edit @rng, rate)) }
   if @agenda.now + gap < @plan.duration { @agenda.schedule(gap, :trouble(trouble)) }
+}
+
+// A whole number of milliseconds, whose mean is an hour divided by the rate.
+fn random_gap(edit rng: Rng, rate: PerHour) -> Duration {
+  require rate > 0
+
+  // This rounds up or down at random, since always rounding down would speed up a high rate.
+  twice_the_mean = Duration.from_ms((2h / 1ms + rng.below(rate)) / rate)
+  network.time_between(edit rng, 1ms, twice_the_mean - 1ms)
 }
 
 fn Simulation.cause(edit self, trouble: Trouble) {

@@ -207,3 +207,33 @@ test "after settling nothing fails, and each device checks in five times and the
     expect check_ins.map(line => line.at - plan.duration) == [0s, 2s, 4s, 6s, 8s]
   }
 }
+
+fn tally_of(plan: Plan) -> Tally {
+  run(plan, false, _ => {}).tally
+}
+
+fn is_within_a_tenth(count: Int, expected: Int) -> Bool {
+  (count - expected).abs() * 10 <= expected
+}
+
+// Crashes are rare here, since a node that's down can't crash again.
+test "each rate causes its own kind of trouble, that many times an hour" {
+  (changes, crashes, resets) = each((3, 0, 0), (0, 2, 0), (0, 0, 3), (5, 2, 3))
+  counts = tally_of(Plan { ..calm_plan(200h), devices: 2, changes, crashes, resets })
+  expect is_within_a_tenth(counts.changes + counts.refused_changes, 400 * changes)
+  expect is_within_a_tenth(counts.device_crashes, 400 * crashes)
+  expect is_within_a_tenth(counts.server_crashes, 200 * crashes)
+  expect is_within_a_tenth(counts.resets, 400 * resets)
+}
+
+test "a run that's shorter than the gap between troubles still gets its share" {
+  counts = tally_of(Plan { ..calm_plan(30m), devices: 2000, changes: 1, crashes: 1, resets: 1 })
+  expect is_within_a_tenth(counts.changes + counts.refused_changes, 1000)
+  expect is_within_a_tenth(counts.device_crashes, 1000)
+  expect is_within_a_tenth(counts.resets, 1000)
+}
+
+test "a rate holds even if its gaps are only a millisecond or two" {
+  rate = each(1_300_000, 1_900_000, 2_500_000, 3_600_000)
+  expect is_within_a_tenth(tally_of(Plan { ..calm_plan(3.6s), changes: rate }).changes, rate / 1000)
+}
