@@ -91,6 +91,17 @@ test "a run with no trouble only has its devices join" with scenarios {
   })
 }
 
+test "the printed time to sync is when the trace shows the server's last news" with scenarios {
+  with_tool(() => {
+    lines = run_command("run --duration 1m --loss 100 --changes 600 --trace").stdout.lines()
+    news = lines.last_where(line => line.ends_with("server records it")) else ""
+    expect news.starts_with("00:01:0")
+    time = Duration.from_ms(news[7..12].replace(".", "").to_int() else 0)
+    expect lines.last()
+      == "Every device was in sync {time} after the network settled, and stayed so."
+  })
+}
+
 test "each option reaches the run, and --trace only adds lines" with scenarios {
   faults = Faults { loss: 10, repeat: 30, delay: 50, max_delay: 7m }
   plan = Plan { seed: 9, devices: 2, duration: 1h, faults, changes: 20, crashes: 4, resets: 8 }

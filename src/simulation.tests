@@ -237,3 +237,49 @@ test "a rate holds even if its gaps are only a millisecond or two" {
   rate = each(1_300_000, 1_900_000, 2_500_000, 3_600_000)
   expect is_within_a_tenth(tally_of(Plan { ..calm_plan(3.6s), changes: rate }).changes, rate / 1000)
 }
+
+// Watches a run from outside, for the last moment at which its devices all came into sync.
+fn time_of_sync(plan: Plan) -> Duration {
+  var simulation = Simulation.new(plan, false), synced_at = 0s
+  while simulation.agenda.next() is some(event) {
+    for sensor in simulation.world.sensors {
+      twin = sensor.link.twin
+      if twin.reported != sensor.link.device.saved or twin.reported?.config != twin.desired {
+        synced_at = simulation.agenda.now
+      }
+    }
+
+    simulation.handle(event)
+  }
+
+  synced_at
+}
+
+test "the time to sync ends when the server knows that the last device has caught up" (seed: Int) {
+  // Delays of a few seconds make late messages arrive while the devices are catching up.
+  faults = Faults { loss: each(20, 100), repeat: 50, delay: 80, max_delay: 5s }
+  plan = Plan { seed, devices: 3, duration: 20s, faults, changes: 900, crashes: 30, resets: 600 }
+  expect run(plan, false, _ => {}).catch_up_time == max(time_of_sync(plan) - 20s, 0s)
+}
+
+test "devices that were in sync before the network settled take no time" {
+  expect run(calm_plan(1h), false, _ => {}).catch_up_time == 0s
+}
+
+test "one device that's out of sync at the end fails the run, though it met the deadline" {
+  var simulation = Simulation.new(Plan { ..calm_plan(0s), devices: 2 }, false)
+  while simulation.agenda.next() is some(event) {
+    if event is :deadline { expect simulation.agenda.now == 10s }
+    simulation.handle(event)
+  }
+
+  expect simulation.ending().catch_up_time is not none
+  _ = simulation.act(each(0, 1), :reset)
+  expect simulation.ending().catch_up_time is none
+}
+
+test "the deadline isn't met while a device is behind" {
+  var simulation = Simulation.new(calm_plan(0s), false)
+  simulation.handle(:deadline)
+  expect not simulation.met_deadline
+}
