@@ -156,6 +156,9 @@ pub fn Link.reset(edit self, nonce: Nonce) {
 }
 
 pub fn Link.check_in(edit self) -> Serial {
+  // Rule 6: whatever happened before, a check-in starts an exchange of at most five messages.
+  claim 0 < @hops_to_sync(result) <= 5
+
   claim identical(@device, old @device) and identical(@twin, old @twin)
 
   @last_sent += 1
@@ -191,6 +194,15 @@ pub fn Link.deliver(edit self, serial: Serial) -> Delivery {
   spec hops = (old self).hops_to_sync(serial)
   claim if hops > 0 {
     if result.reply is some(next) { 0 < @hops_to_sync(next) < hops } else { @is_in_sync() }
+  }
+
+  // Rule 6: no message, however late, sets back an exchange that's under way. If it puts one out of
+  // date, its own reply is further along.
+  claim every other: Serial {
+    if (old self).hops_to_sync(other) > 0 {
+      @hops_to_sync(other) == (old self).hops_to_sync(other)
+        or @is_nearer(result.reply, (old self).hops_to_sync(other))
+    }
   }
 
   (outcome, reply) = hand_over(@in_flight[serial], edit @twin, edit @device)
@@ -232,20 +244,31 @@ pub fn Link.catch_up(edit self) {
   }
 }
 
-// How many deliveries, starting with this one, bring the two in sync. It's 0 for a message that's
-// gone or out of date.
-spec fn Link.hops_to_sync(self, serial: Serial) -> Int {
+// How many deliveries at most, starting with this one, bring the two in sync. It's 0 for a message
+// that's gone or out of date.
+pub spec fn Link.hops_to_sync(self, serial: Serial) -> Int {
   message = @in_flight.get(serial) else return 0
   is_behind = @device.config().version < @twin.desired.version
-  after_report = if is_behind { 2 } else { 0 }
   match message {
     :to_server(:hello(nonce)) if @device.saved is none and nonce == @device.nonce => 5
     :to_device(:welcome(nonce, _)) if @device.saved is none and nonce == @device.nonce => 4
-    :to_server(:report(report)) if identical(@device.saved, some(report)) => 1 + after_report
+    :to_server(:report(report))
+      if is_behind and @is_current(report.epoch) and not @is_stale(report) => 3
     :to_device(:update(epoch, config))
       if is_behind and @is_current(epoch) and config.version == @twin.desired.version => 2
+    :to_server(:report(report))
+      if @is_current(report.epoch) and report.config.version == @twin.desired.version => 1
     else => 0
   }
+}
+
+spec fn Link.is_stale(self, report: Report) -> Bool {
+  @twin.reported is some(held) and not is_in_order(held, report)
+}
+
+// Whether the two are in sync, or this reply gets them there in fewer hops than these.
+pub spec fn Link.is_nearer(self, reply: Serial?, hops: Int) -> Bool {
+  @is_in_sync() or (reply is some(next) and 0 < @hops_to_sync(next) < hops)
 }
 
 fn hand_over(message: Message, edit twin: Twin, edit sensor: Device) -> (Outcome, Message?) {

@@ -44,6 +44,22 @@ test "a late hello from a dead life doesn't lock out the living one" {
   expect link.is_in_sync()
 }
 
+test "a late update that overtakes a check-in carries the exchange on" {
+  var link = Link.new(1)
+  _ = link.talk()
+  link.change("rate", "1")
+  late_update = link.deliver(link.check_in()).reply else panic("the device is behind")
+  link.change("rate", "2")
+  check_in = link.check_in()
+
+  // The device reports version 1, which makes the check-in stale before it arrives.
+  _ = link.deliver(late_update)
+  _ = link.deliver(link.last_sent)
+  expect link.deliver(check_in) == Delivery { outcome: :at_server(:stale), reply: none }
+  for _ in 0..2 { _ = link.deliver(link.last_sent) }
+  expect link.is_in_sync() and link.device.config() == config(2)
+}
+
 test "a crash keeps the settings and the epoch" {
   var link = Link.new(1)
   link.change("rate", "1")
