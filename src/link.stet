@@ -20,10 +20,16 @@ pub type Link {
 
   // What an onlooker would remember. These take no space, and no node can read them.
   asked_for: ProofOnly<List<Config>> = proof_only([Config.factory()]),  // Every version so far.
-  last_heard: ProofOnly<Serial> = proof_only(0),  // The last-sent report that reached the server.
-  newest_run: ProofOnly<Int> = proof_only(0),  // The highest version that the device ever ran.
   last_epoch: ProofOnly<Int> = proof_only(0),  // The last epoch that the device took, in any life.
-  reset_after: ProofOnly<Serial> = proof_only(0),  // The last message sent before the last reset.
+
+  // The last-sent report that reached the server.
+  pub readonly last_heard: ProofOnly<Serial> = proof_only(0),
+
+  // The highest version that the device ever ran.
+  pub readonly newest_run: ProofOnly<Int> = proof_only(0),
+
+  // The last message that was sent before the last reset.
+  pub readonly reset_after: ProofOnly<Serial> = proof_only(0),
 }
   // Rule 1: unless a reset has left it blank, the device runs the newest version that it ever ran.
   claim @device.config().version == @newest_run or @device.config().version == 0
@@ -33,6 +39,26 @@ pub type Link {
 
   // Rule 5: the server wants what the operator asked for last.
   claim @asked_for.size == @twin.desired.version + 1 and @was_asked_for(@twin.desired)
+
+  // No method, even one that's added later, can keep those rules by rewriting the past.
+  claim every method {
+    @newest_run == max(old @newest_run, @device.config().version)
+  }
+  claim every method except [change] { identical(@asked_for, old @asked_for) }
+  claim every method except [reset] {
+    @reset_after == old @reset_after and @device.config().version >= (old @device).config().version
+  }
+  claim every method except [deliver, catch_up] {
+    @last_heard == old @last_heard and identical(@twin.reported, (old @twin).reported)
+  }
+
+  // A message keeps its number and its contents, and a new one gets a higher number.
+  claim every method { @last_sent >= old @last_sent }
+  claim every method {
+    every serial, message in @in_flight {
+      serial > old @last_sent or identical((old @in_flight).get(serial), some(message))
+    }
+  }
 
   // The rest is why the rules hold.
   claim @was_asked_for(Config.factory())
@@ -172,7 +198,6 @@ pub fn Link.deliver(edit self, serial: Serial) -> Delivery {
 
   // Rule 1: no message takes the device back, whether to an older version or to a blank one.
   claim @device.config().version >= (old @device).config().version
-  claim @newest_run == max(old @newest_run, @device.config().version)
 
   // Rule 2: nothing that was sent before a reset affects the device after it.
   claim if serial <= @reset_after { identical(@device, old @device) }
