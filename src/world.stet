@@ -1,7 +1,8 @@
 // A server and its devices, any of which may be off. Scripts and random runs both drive this, and
-// it reaches the nodes only through each device's Link, so what's proved there holds for them.
+// can only reach the nodes through `apply`, so its claims hold for all that they do.
 import random
 import ./link { Link, Serial }
+import ./rules
 
 // A position in `World.sensors`.
 pub type SensorId = Int
@@ -39,11 +40,40 @@ pub fn World.new(take nonces: random.Rng) -> World { World { nonces } }
 
 // The device starts blank and asleep.
 pub fn World.add_sensor(edit self, name: Str) -> SensorId {
+  claim result == old @sensors.size and @sensors.size == result + 1
+  claim identical(@sensors[..result], old @sensors) and @is_server_up == old @is_server_up
+
   @sensors.push(Sensor { name, power: :asleep, link: Link.new(@nonces.next()) })
   @sensors.size - 1
 }
 
 pub fn World.apply(edit self, id: SensorId, action: Action) -> Effect {
+  require 0 <= id < @sensors.size
+
+  // An action touches one device, and neither another nor the server's power.
+  claim @sensors.size == old @sensors.size and @is_server_up == old @is_server_up
+  claim every other in 0..@sensors.size {
+    other == id or identical(@sensors[other], (old @sensors)[other])
+  }
+
+  // It's blocked exactly when a node that it needs is off, and then it does nothing.
+  spec was = (old @sensors)[id]
+  claim rules.is_done(result) == rules.can_happen(action, was, @is_server_up)
+  claim if rules.is_done(result) {
+    @sensors[id].power == rules.power_after(action, was.power) and @sensors[id].name == was.name
+  } else {
+    identical(@sensors[id], was) and result.sent is none
+  }
+
+  claim rules.never_goes_back(was.link, @sensors[id].link, action)
+  claim rules.ignores_past_lives(was.link, @sensors[id].link, action)
+  claim rules.holds_last_report(was.link, @sensors[id].link, action, result)
+  claim rules.keeps_changes(was.link, @sensors[id].link, action, result)
+  claim rules.keeps_progress(was.link, @sensors[id].link, action, result)
+  claim if rules.is_done(result) {
+    rules.makes_progress(was.link, @sensors[id].link, action, result)
+  }
+
   if @obstacle(@sensors[id], action) is some(obstacle) {
     return Effect { outcome: :blocked(obstacle) }
   }

@@ -1,0 +1,102 @@
+// The rules of NOTES.md, as they apply to one action. `was` is the device's link before the action,
+// and `now` is its link afterward. World.apply claims them all.
+import ./link { Link, Serial }
+import ./world { Action, Effect, Power, Sensor }
+
+pub spec fn is_done(effect: Effect) -> Bool { effect.outcome is not :blocked(_) }
+
+// Whether the nodes that the action needs are on.
+pub spec fn can_happen(action: Action, sensor: Sensor, is_server_up: Bool) -> Bool {
+  match action {
+    :change(_, _) => is_server_up
+    :deliver(serial) if sensor.link.in_flight.get(serial) is some(:to_server(_)) => is_server_up
+    :deliver(_) | :check_in => sensor.power is :awake
+    :wake | :sleep | :crash => sensor.power is not :down
+    :restart | :reset | :lose(_) => true
+  }
+}
+
+pub spec fn power_after(action: Action, before: Power) -> Power {
+  match action {
+    :wake | :restart | :reset => :awake
+    :sleep => :asleep
+    :crash => :down
+    :change(_, _) | :check_in | :deliver(_) | :lose(_) => before
+  }
+}
+
+// Rule 1: only a reset takes a device back, and then it's blank. Whatever it takes is at least as
+// new as any version that it ever ran.
+pub spec fn never_goes_back(was: Link, now: Link, action: Action) -> Bool {
+  running = now.device.config().version
+  now.newest_run == max(was.newest_run, running) and match action {
+    :reset => now.device.saved is none
+    :deliver(_) => running == was.device.config().version or running >= was.newest_run
+    else => identical(now.device.saved, was.device.saved)
+  }
+}
+
+// Rule 2: nothing that was sent before a reset affects the device after it.
+pub spec fn ignores_past_lives(was: Link, now: Link, action: Action) -> Bool {
+  if action is :reset { return now.reset_after == was.last_sent }
+  now.reset_after == was.reset_after
+    and if action is :deliver(serial) and serial <= was.reset_after {
+      identical(now.device, was.device)
+    }
+}
+
+// Rule 3: the server takes a report exactly when it was sent after every other that has arrived.
+pub spec fn holds_last_report(was: Link, now: Link, action: Action, effect: Effect) -> Bool {
+  if is_done(effect)
+      and action is :deliver(serial)
+      and was.in_flight.get(serial) is some(:to_server(:report(report)))
+      and serial > was.last_heard {
+    identical(now.twin.reported, some(report)) and now.last_heard == serial
+  } else {
+    identical(now.twin.reported, was.twin.reported) and now.last_heard == was.last_heard
+  }
+}
+
+// Rule 5: an accepted change alters that setting alone, and nothing else alters any.
+pub spec fn keeps_changes(was: Link, now: Link, action: Action, effect: Effect) -> Bool {
+  wanted = was.twin.desired
+  wants = now.twin.desired
+  if is_done(effect) and action is :change(name, value) {
+    wants.version == wanted.version + 1
+      and wants.settings.get(name) == value
+      and every other: Text {
+        other == name or wants.settings.get(other) == wanted.settings.get(other)
+      }
+  } else {
+    identical(wants, wanted)
+  }
+}
+
+// Rule 6: a device that wakes, boots or checks in starts an exchange of at most five messages. Each
+// of them leads to the next, and the last leaves the two in sync.
+pub spec fn makes_progress(was: Link, now: Link, action: Action, effect: Effect) -> Bool {
+  match action {
+    :wake | :check_in | :restart | :reset =>
+      effect.sent is some(first) and 0 < now.hops_to_sync(first) <= 5
+    :deliver(serial) => was.hops_to_sync(serial) == 0
+      or if effect.sent is some(next) {
+        0 < now.hops_to_sync(next) < was.hops_to_sync(serial)
+      } else {
+        now.is_in_sync()
+      }
+    :change(_, _) | :sleep | :crash | :lose(_) => effect.sent is none
+  }
+}
+
+// Rule 6: only a change or a reset takes a device out of sync. Besides those, only a restart or the
+// loss of its own message can set an exchange back.
+pub spec fn keeps_progress(was: Link, now: Link, action: Action, effect: Effect) -> Bool {
+  if action is :change(_, _) | :reset { return true }
+  if was.is_in_sync() and not now.is_in_sync() { return false }
+  action is :restart or every serial: Serial {
+    if was.hops_to_sync(serial) > 0 and not (action is :lose(lost) and lost == serial) {
+      now.hops_to_sync(serial) == was.hops_to_sync(serial)
+        or now.is_nearer(effect.sent, was.hops_to_sync(serial))
+    }
+  }
+}
