@@ -48,7 +48,7 @@ pub type Link {
   claim every method except [reset] {
     @reset_after == old @reset_after and @device.config().version >= (old @device).config().version
   }
-  claim every method except [deliver, catch_up] {
+  claim every method except [deliver] {
     @last_heard == old @last_heard and identical(@twin.reported, (old @twin).reported)
   }
 
@@ -251,22 +251,6 @@ pub fn Link.forget(edit self, serial: Serial) {
   claim identical(@device, old @device) and identical(@twin, old @twin)
 
   _ = @in_flight.swap_remove(serial)
-}
-
-// What a settled network does: the device checks in, and each message arrives at once.
-pub fn Link.catch_up(edit self) {
-  // Rule 6: whatever happened before, one check-in and at most five messages are enough.
-  claim @is_in_sync() and identical(@twin.desired, (old @twin).desired)
-  claim @last_sent <= old @last_sent + 5
-  claim terminates
-
-  var serial = @check_in()
-  loop {
-    invariant 0 < @hops_to_sync(serial) <= old @last_sent + 6 - @last_sent
-    decreases @hops_to_sync(serial)
-
-    serial = @deliver(serial).reply else return
-  }
 }
 
 // How many deliveries at most, starting with this one, bring the two in sync. It's 0 for a message

@@ -1,10 +1,11 @@
 import ./protocol { Report }
 import ./samples { config, report }
 
-// Returns how many messages it took to catch up.
+// The device checks in, and each message arrives at once. Returns how many there were.
 fn Link.talk(edit self) -> Int {
   sent_before = @last_sent
-  @catch_up()
+  var next: Serial? = @check_in()
+  while next is some(serial) { next = @deliver(serial).reply }
   @last_sent - sent_before
 }
 

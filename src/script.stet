@@ -39,7 +39,7 @@ pub fn Player.play(edit self, line: [u8]) -> Text {
     ["restart", name] => @act(name, :restart)
     ["reset", name] => @act(name, :reset)
     ["deliver", name, number] => @act(name, :deliver(@serial(name, number)))
-    ["sync", name] => @sync(name)
+    ["sync", name] => @sync(@id(name))
     ["show"] => narration.status(@world)
     else => fail Problem.unknown_command
   }
@@ -65,14 +65,37 @@ fn Player.act(edit self, name: Str, action: Action) -> Text {
 }
 
 // Wakes the device, and delivers each message of the exchange at once.
-fn Player.sync(edit self, name: Str) -> Text {
-  id = @id(name)
-  var action: Action = :wake, lines = ""
-  loop {
-    (effect, line) = @apply(id, action)
+fn Player.sync(edit self, id: SensorId) -> Text {
+  require 0 <= id < @world.sensors.size
+
+  // Rule 6: whatever happened before, one check-in and at most five messages are enough.
+  spec was = (old @world).sensors[id]
+  spec are_up = (old @world).is_server_up and was.power is not :down
+  claim if are_up { @world.sensors[id].link.is_in_sync() }
+  claim identical(@world.sensors[id].link.twin.desired, was.link.twin.desired)
+  claim @world.sensors[id].link.last_sent <= was.link.last_sent + 5
+  claim terminates
+
+  (waking, first_line) = @apply(id, :wake)
+  var sent = waking.sent, lines = first_line
+  while sent is some(serial) {
+    invariant id < @world.sensors.size and @world.is_server_up == (old @world).is_server_up
+    invariant if are_up { @world.sensors[id].power is :awake }
+
+    spec now = @world.sensors[id].link
+    spec hops = if sent is some(next) { now.hops_to_sync(next) } else { 0 }
+
+    invariant identical(now.twin.desired, was.link.twin.desired)
+    invariant now.last_sent + max(hops - 1, 0) <= was.link.last_sent + 5
+    invariant if sent is not none { hops > 0 } else if are_up { now.is_in_sync() }
+    decreases hops
+
+    (effect, line) = @apply(id, :deliver(serial))
     lines.add(line)
-    action = :deliver(effect.sent else return lines)
+    sent = effect.sent
   }
+
+  lines
 }
 
 fn Player.apply(edit self, id: SensorId, action: Action) -> (Effect, Text) {
