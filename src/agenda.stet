@@ -7,11 +7,30 @@ pub type Agenda<T> {
   entries: Heap<Entry<T>> = Heap(),
   scheduled: Int = 0,
 }
+  // The clock never passes an event that's still to come.
+  claim every entry in @entries.items() { entry.at >= @now }
+  claim is_heap(@entries.items(), (a, b) => is_before(a, b))
+
+// Whether this event is still to come, at this time.
+pub spec fn Agenda.has(self, at: Duration, event: T) -> Bool {
+  claim if result { at >= @now }
+
+  any entry in @entries.items() { entry.at == at and identical(entry.event, event) }
+}
 
 pub fn Agenda.new<T>() -> Agenda<T> { Agenda {} }
 
 pub fn Agenda.schedule(edit self, delay: Duration, take event: T) {
   require delay >= 0s
+
+  // It adds this event, and no other comes or goes.
+  claim @now == old @now and @has(@now + delay, event)
+  claim every at: Duration {
+    every other: T {
+      @has(at, other)
+        == ((old self).has(at, other) or (at == @now + delay and identical(other, event)))
+    }
+  }
 
   @scheduled += 1
   @entries.push(Entry { at: @now + delay, order: @scheduled, event }, (a, b) => is_before(a, b))
@@ -19,6 +38,19 @@ pub fn Agenda.schedule(edit self, delay: Duration, take event: T) {
 
 // Moves the clock to the next event, and returns it.
 pub fn Agenda.next(edit self) -> T? {
+  // An event comes at the time that it was scheduled for, and none is dropped or made up.
+  claim @now >= old @now
+  claim if result is some(event) { (old self).has(@now, event) } else { identical(self, old self) }
+  claim every at: Duration {
+    every other: T {
+      if @has(at, other) {
+        (old self).has(at, other) and result is not none
+      } else if (old self).has(at, other) {
+        at == @now and identical(result, some(other))
+      }
+    }
+  }
+
   entry = try @entries.pop((a, b) => is_before(a, b))
   @now = entry.at
   take entry.event

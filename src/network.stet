@@ -13,6 +13,13 @@ pub data Faults { loss: Percent = 0, repeat: Percent = 0, delay: Percent = 0, ma
 
 // Returns how long each copy of a message takes to arrive. A lost message has no copies.
 pub fn Faults.travel_times(self, edit rng: Rng) -> List<Duration> {
+  // A fault that's turned off never happens.
+  claim if @loss == 0 { result.size >= 1 }
+  claim result.size <= if @repeat == 0 { 1 } else { 4 }
+  claim every time in result {
+    20ms <= time <= 500ms + if @delay == 0 { 0s } else { @max_delay }
+  }
+
   var times = List<Duration>()
   if happens(edit rng, @loss) { return times }
 
