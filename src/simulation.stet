@@ -6,8 +6,11 @@ import ./agenda { Agenda }
 import ./link { Serial }
 import ./narration
 import ./network { Faults, Span }
+import ./rules
 import ./tally { Tally }
 import ./world { Action, Effect, SensorId, World }
+
+part settling
 
 const check_in_period = 2s
 const awake_time = 10s
@@ -77,8 +80,20 @@ type Simulation {
 
 // If `is_traced`, this passes `print` a line for each event.
 pub fn run<E>(plan: Plan, is_traced: Bool, print: fn(Str) fails E) -> Ending {
+  // Rule 6: whatever the trouble was, and whatever late messages still arrive, every device is in
+  // sync within 2.5 s of settling, and is still in sync at the end.
+  claim if succeeds and plan.fits_the_clock() {
+    result.catch_up_time is some(time)
+      and time <= 2.5s
+      and result.world.sensors.size == plan.devices
+      and every sensor in result.world.sensors { sensor.link.is_in_sync() }
+  }
+
   var simulation = Simulation.new(plan, is_traced)
   while simulation.agenda.next() is some(event) {
+    invariant simulation.plan == plan
+    invariant if plan.fits_the_clock() { simulation.is_on_course(none) }
+
     simulation.handle(event)
     if not simulation.unprinted.is_empty() { print(replace(edit simulation.unprinted, "")) }
   }
@@ -87,6 +102,9 @@ pub fn run<E>(plan: Plan, is_traced: Bool, print: fn(Str) fails E) -> Ending {
 }
 
 fn Simulation.new(plan: Plan, is_traced: Bool) -> Simulation {
+  claim result.plan == plan
+  claim if plan.fits_the_clock() { result.is_on_course(none) }
+
   var simulation = Simulation {
     plan,
     world: World.new(random.stream(plan.seed, 0)),
@@ -96,7 +114,14 @@ fn Simulation.new(plan: Plan, is_traced: Bool) -> Simulation {
 
   simulation.agenda.schedule(plan.duration, :settle)
   simulation.plan_trouble(:crash_server, is_first: true)
-  for number in 1..=plan.devices { simulation.add_sensor("sensor{number}") }
+  for id in 0..plan.devices {
+    invariant simulation.plan == plan and simulation.world.sensors.size == id
+    invariant not simulation.is_settled and simulation.last_news_at == 0s
+    invariant simulation.keeps_timetable() and simulation.agenda.has(plan.duration, :settle)
+
+    simulation.add_sensor("sensor{id + 1}")
+  }
+
   simulation
 }
 
@@ -110,6 +135,9 @@ fn Simulation.add_sensor(edit self, name: Str) {
 }
 
 fn Simulation.handle(edit self, event: Event) {
+  claim @plan == old @plan
+  claim if (old self).is_on_course(event) { @is_on_course(none) }
+
   match event {
     :trouble(trouble) => {
       @cause(trouble)
@@ -178,11 +206,18 @@ fn Simulation.switch_server(edit self, is_up: Bool) {
 
 // Each device has one alarm, so this replaces any that's set.
 fn Simulation.set_alarm(edit self, id: SensorId, delay: Duration) {
+  claim @only_touched(id, old self) and identical(@world, old @world)
+
   @schedules[id].alarm += 1
   @agenda.schedule(delay, :alarm(id, @schedules[id].alarm))
 }
 
 fn Simulation.ring(edit self, id: SensorId) {
+  claim @only_touched(id, old self)
+  claim if (old self).is_connected(id) and (old self).is_catching_up(id, none) {
+    @is_connected(id) and @is_catching_up(id, none)
+  }
+
   match @world.sensors[id].power {
     :down => @rouse(id, :restart)
     :asleep => @rouse(id, :wake)
@@ -201,15 +236,44 @@ fn Simulation.ring(edit self, id: SensorId) {
 
 // Applies an action that leaves the device awake.
 fn Simulation.rouse(edit self, id: SensorId, action: Action) {
+  claim @only_touched(id, old self)
+  claim if (old self).starts_catching_up(id, action) {
+    @is_connected(id) and @is_catching_up(id, none)
+  }
+
   _ = @act(id, action)
   @schedules[id].sleep_at = @agenda.now + awake_time
   @set_alarm(id, check_in_period)
   for serial in replace(edit @schedules[id].held, []) {
+    invariant @only_touched(id, old self)
+    invariant if (old self).starts_catching_up(id, action) {
+      @is_connected(id) and @is_catching_up(id, none)
+    }
+
     @agenda.schedule(network.latency(edit @rng), :arrival(id, serial))
   }
 }
 
 fn Simulation.act(edit self, id: SensorId, action: Action) -> Effect {
+  claim @only_touched(id, old self)
+  claim if (old self).starts_catching_up(id, action) {
+    @is_connected(id) and @is_catching_up(id, none)
+  }
+
+  claim if (old self).is_connected(id) and action is :check_in {
+    @is_connected(id) and if (old self).is_catching_up(id, none) { @is_catching_up(id, none) }
+  }
+
+  // A message that has been delivered isn't needed again.
+  claim if (old self).is_connected(id) and action is :deliver(serial) {
+    @is_connected(id)
+      and if (old self).is_catching_up(id, none) or (old self).is_in_time(id, serial, @agenda.now) {
+        @is_catching_up(id, serial)
+      }
+  }
+
+  claim if result.outcome is :handled(:at_server(:recorded)) { not (old self).has_caught_up(id) }
+
   effect = @world.apply(id, action)
   @tally.count(action, effect)
   if @is_traced { @note(narration.event(@world.sensors[id], action, effect)) }
@@ -218,6 +282,13 @@ fn Simulation.act(edit self, id: SensorId, action: Action) -> Effect {
 }
 
 fn Simulation.send(edit self, id: SensorId, serial: Serial) {
+  claim @only_touched(id, old self)
+  claim if @is_settled {
+    identical(@world, old @world) and any at: Duration {
+      at <= @agenda.now + 500ms and @agenda.has(at, :arrival(id, serial))
+    }
+  }
+
   faults = if @is_settled { Faults {} } else { @plan.faults }
   times = faults.travel_times(edit @rng)
   @tally.count_copies(times)
@@ -231,6 +302,17 @@ fn Simulation.send(edit self, id: SensorId, serial: Serial) {
 }
 
 fn Simulation.arrive(edit self, id: SensorId, serial: Serial) {
+  claim @only_touched(id, old self)
+  claim if (old self).is_connected(id)
+      and ((old self).is_catching_up(id, none) or (old self).is_in_time(id, serial, @agenda.now)) {
+    @is_connected(id) and @is_catching_up(id, none)
+  }
+
+  claim @last_news_at == old @last_news_at
+    or (@last_news_at == @agenda.now
+      and 0 <= id < @world.sensors.size
+      and not (old self).has_caught_up(id))
+
   sensor = @world.sensors[id]
   if sensor.power is :asleep and sensor.link.in_flight[serial] is :to_device(_) {
     @schedules[id].held.push(serial)
@@ -250,10 +332,19 @@ fn Simulation.arrive(edit self, id: SensorId, serial: Serial) {
 }
 
 fn Simulation.settle(edit self) {
+  claim if (old self).is_on_course(:settle) { @is_on_course(none) }
+
   @is_settled = true
   @note("network: settles")
   @switch_server(true)
   for id in 0..@plan.devices {
+    invariant @is_settled and @world.is_server_up and @agenda.now == (old @agenda).now
+    invariant @world.sensors.size == (old @world).sensors.size
+    invariant if (old self).is_on_course(:settle) {
+      @keeps_timetable()
+        and every done in 0..id { @is_connected(done) and @is_catching_up(done, none) }
+    }
+
     @rouse(id, match @world.sensors[id].power {
       :down => :restart
       :asleep => :wake
