@@ -131,12 +131,11 @@ pub fn Link.new(nonce: Nonce) -> Link { Link { device: Device.boot(none, nonce) 
 
 // Whether the device has the latest settings, and the server knows that it does.
 pub fn Link.is_in_sync(self) -> Bool {
-  claim if result {
-    @device.config() == @twin.desired
+  claim result
+    == (@device.config() == @twin.desired
       and @twin.reported is some(held)
       and held.config == @twin.desired
-      and @is_current(held.epoch)
-  }
+      and @is_current(held.epoch))
 
   saved = @device.saved else return false
   saved.config == @twin.desired and @twin.reported == saved
@@ -165,7 +164,8 @@ pub fn Link.change(edit self, name: Str, value: Str?) {
 pub fn Link.restart(edit self, nonce: Nonce) {
   require @is_fresh(nonce)
 
-  // A crash loses no settings.
+  // A crash loses the nonce, and no settings.
+  claim @device.nonce == nonce
   claim identical(@device.saved, old @device.saved) and identical(@twin, old @twin)
 
   @device = Device.boot(@device.saved, nonce)
@@ -215,6 +215,9 @@ pub fn Link.deliver(edit self, serial: Serial) -> Delivery {
   // Rule 6: once a device has caught up, no late message undoes that.
   claim if (old self).is_in_sync() { @is_in_sync() }
 
+  // Rule 6: they only come into sync as the server records a report.
+  claim if @is_in_sync() and not (old self).is_in_sync() { result.outcome is :at_server(:recorded) }
+
   // Rule 6: each message of an exchange leads to the next, and the last leaves the two in sync.
   spec hops = (old self).hops_to_sync(serial)
   claim if hops > 0 {
@@ -248,6 +251,10 @@ pub fn Link.deliver(edit self, serial: Serial) -> Delivery {
 
 // The network has no more copies of this message.
 pub fn Link.forget(edit self, serial: Serial) {
+  claim every other: Serial {
+    @in_flight.has(other) == (other != serial and (old @in_flight).has(other))
+  }
+
   claim identical(@device, old @device) and identical(@twin, old @twin)
 
   _ = @in_flight.swap_remove(serial)

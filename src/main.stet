@@ -6,6 +6,10 @@ import ./network { Faults, Percent, Span }
 import ./script
 import ./simulation { DeviceCount, PerHour, Plan }
 
+// Rule 7: nothing draws on the real time or on real randomness, not even for a seed.
+claim never uses Clock
+claim never uses Random
+
 // Simulates a server and sleepy devices that reconcile their settings.
 type Command =
   | run(RunOptions)          // make a random run with faults, and then let the network settle

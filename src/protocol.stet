@@ -25,7 +25,11 @@ pub type Settings = Map<Text, Text>
 // All of a device's settings. They always travel whole, so a lost message leaves no gap to fill.
 pub data Config { version: Version, settings: Frozen<Settings> }
 
-pub fn Config.factory() -> Config { Config { version: 0, settings: Frozen.of(Map()) } }
+pub fn Config.factory() -> Config {
+  claim result.version == 0 and result.settings.is_empty()
+
+  Config { version: 0, settings: Frozen.of(Map()) }
+}
 
 // What a device is running, and in which life.
 pub data Report { epoch: Epoch, config: Config }

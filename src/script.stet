@@ -19,7 +19,7 @@ pub type Player { world: World, ids: Map<Text, SensorId> = Map() }
 pub fn Player.new() -> Player { Player { world: World.new(random.new(0)) } }
 
 // Returns the lines to print.
-pub fn Player.play(edit self, line: [u8]) -> Text {
+pub fn Player.play(edit self, line: [u8]) -> Text uses nothing {
   text = line.utf8() else fail Problem.not_utf8
   if text.is_blank() or text.trim().starts_with("#") { return "" }
 

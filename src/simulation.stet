@@ -79,7 +79,8 @@ type Simulation {
 }
 
 // If `is_traced`, this passes `print` a line for each event.
-pub fn run<E>(plan: Plan, is_traced: Bool, print: fn(Str) fails E) -> Ending {
+// Rule 7: it uses no port, so no real clock or random number can get into a run.
+pub fn run<E>(plan: Plan, is_traced: Bool, print: fn(Str) fails E) -> Ending uses nothing {
   // Rule 6: whatever the trouble was, and whatever late messages still arrive, every device is in
   // sync within 2.5 s of settling, and is still in sync at the end.
   claim if succeeds and plan.fits_the_clock() {
@@ -272,7 +273,11 @@ fn Simulation.act(edit self, id: SensorId, action: Action) -> Effect {
       }
   }
 
-  claim if result.outcome is :handled(:at_server(:recorded)) { not (old self).has_caught_up(id) }
+  claim if result.outcome is :handled(:at_server(:recorded)) {
+    not (old self).has_caught_up(id)
+  } else if action is :deliver(_) | :lose(_) {
+    @has_caught_up(id) == (old self).has_caught_up(id)
+  }
 
   effect = @world.apply(id, action)
   @tally.count(action, effect)
@@ -282,7 +287,7 @@ fn Simulation.act(edit self, id: SensorId, action: Action) -> Effect {
 }
 
 fn Simulation.send(edit self, id: SensorId, serial: Serial) {
-  claim @only_touched(id, old self)
+  claim @only_touched(id, old self) and @has_caught_up(id) == (old self).has_caught_up(id)
   claim if @is_settled {
     identical(@world, old @world) and any at: Duration {
       at <= @agenda.now + 500ms and @agenda.has(at, :arrival(id, serial))
@@ -308,6 +313,8 @@ fn Simulation.arrive(edit self, id: SensorId, serial: Serial) {
     @is_connected(id) and @is_catching_up(id, none)
   }
 
+  // The time to sync runs until the server knows, and a device that's in sync adds nothing to it.
+  claim if @has_caught_up(id) and not (old self).has_caught_up(id) { @last_news_at == @agenda.now }
   claim @last_news_at == old @last_news_at
     or (@last_news_at == @agenda.now
       and 0 <= id < @world.sensors.size
