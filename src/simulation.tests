@@ -283,3 +283,19 @@ test "the deadline isn't met while a device is behind" {
   simulation.handle(:deadline)
   expect not simulation.met_deadline
 }
+
+test "a settled network loses, repeats and delays nothing" {
+  faults = Faults { loss: 100, repeat: 100, delay: 100, max_delay: 1h }
+  expect tally_of(Plan { ..calm_plan(0s), faults }) == Tally { sent: 7 }
+}
+
+test "the seed chooses the trouble, and not only the nonces" {
+  expect tally_of(rough_plan(1)) != tally_of(rough_plan(2))
+}
+
+test "the operator sets and clears each of three settings" {
+  (_, lines) = traced(Plan { ..calm_plan(1h), changes: 200 })
+  for name in ["gain", "rate", "threshold"] {
+    expect lines.contains("operator sets {name}=") and lines.contains("operator clears {name}")
+  }
+}
