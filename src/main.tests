@@ -52,6 +52,31 @@ test "a script on standard input can clear a setting, and act on nodes that are 
   })
 }
 
+test "each line of a script acts on the device that it names" with scenarios {
+  input = """
+    device a
+    device b
+    device c
+    set b rate 1
+    sync b
+    set c mode eco
+    wake c
+    deliver b 5
+    show
+    deliver c 5
+
+    """
+  with_tool(() => {
+    result = run_command("play", input: input)
+    expect result.stdout.lines().last_items(3) == [
+      "a       asleep  no       v0       nothing      v0 []",
+      "b       awake   yes      v1       epoch 1, v1  v1 [rate=1]",
+      "c       awake   no       v1       nothing      v0 []",
+    ]
+    expect result.stderr == "reconcile: line 10: no such message has been sent for that device\n"
+  })
+}
+
 test "a mistake in a script stops it, and names the line" with scenarios {
   (line, problem): (Str, script.Problem) = each(
     ("jump a", :unknown_command),
@@ -114,6 +139,12 @@ test "each option reaches the run, and --trace only adds lines" with scenarios {
     expect plain.starts_with(summary)
     expect traced.ends_with("\n\n{plain}") and traced.contains("01:00:00.000 network: settles\n")
   })
+}
+
+test "a run with no options has three devices and a day of every kind of trouble" {
+  faults = Faults { loss: 20, repeat: 20, delay: 20, max_delay: 30m }
+  expect RunOptions { trace: false }.plan()
+    == Plan { seed: 1, devices: 3, duration: 24h, faults, changes: 6, crashes: 1, resets: 1 }
 }
 
 test "an option that's out of range is refused" with scenarios {
