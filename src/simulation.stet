@@ -92,7 +92,6 @@ pub fn run<E>(plan: Plan, is_traced: Bool, print: fn(Str) fails E) -> Ending use
 
   var simulation = Simulation.new(plan, is_traced)
   while simulation.agenda.next() is some(event) {
-    invariant simulation.plan == plan
     invariant if plan.fits_the_clock() { simulation.is_on_course(none) }
 
     simulation.handle(event)
@@ -116,8 +115,6 @@ fn Simulation.new(plan: Plan, is_traced: Bool) -> Simulation {
   simulation.agenda.schedule(plan.duration, :settle)
   simulation.plan_trouble(:crash_server, is_first: true)
   for id in 0..plan.devices {
-    invariant simulation.plan == plan and simulation.world.sensors.size == id
-    invariant not simulation.is_settled and simulation.last_news_at == 0s
     invariant simulation.keeps_timetable() and simulation.agenda.has(plan.duration, :settle)
 
     simulation.add_sensor("sensor{id + 1}")
@@ -246,7 +243,6 @@ fn Simulation.rouse(edit self, id: SensorId, action: Action) {
   @schedules[id].sleep_at = @agenda.now + awake_time
   @set_alarm(id, check_in_period)
   for serial in replace(edit @schedules[id].held, []) {
-    invariant @only_touched(id, old self)
     invariant if (old self).starts_catching_up(id, action) {
       @is_connected(id) and @is_catching_up(id, none)
     }
@@ -345,8 +341,6 @@ fn Simulation.settle(edit self) {
   @note("network: settles")
   @switch_server(true)
   for id in 0..@plan.devices {
-    invariant @is_settled and @world.is_server_up and @agenda.now == (old @agenda).now
-    invariant @world.sensors.size == (old @world).sensors.size
     invariant if (old self).is_on_course(:settle) {
       @keeps_timetable()
         and every done in 0..id { @is_connected(done) and @is_catching_up(done, none) }
