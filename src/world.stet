@@ -1,5 +1,5 @@
 // A server and its devices, any of which may be off. Scripts and random runs both drive this, and
-// can only reach the nodes through `apply`, so its claims hold for all that they do.
+// can only change a Link through `apply`, so its claims hold for all that they do.
 import random
 import ./link { Link, Serial }
 import ./rules
