@@ -1,7 +1,9 @@
 // A server and its devices, any of which may be off. Scripts and random runs both drive this, and
 // can only change a Link through `apply`, so its claims hold for all that they do.
+import cost
 import random
 import ./link { Link, Serial }
+import ./protocol { Nonce }
 import ./rules
 
 // A position in `World.sensors`.
@@ -74,6 +76,9 @@ pub fn World.apply(edit self, id: SensorId, action: Action) -> Effect {
     rules.makes_progress(was.link, @sensors[id].link, action, result)
   }
 
+  // No action gets slower as messages pile up. Only a change has more to do, as it copies settings.
+  claim if action is not :change(_, _) { cost.steps() <= 100 }
+
   if @obstacle(@sensors[id], action) is some(obstacle) {
     return Effect { outcome: :blocked(obstacle) }
   }
@@ -85,13 +90,11 @@ pub fn World.apply(edit self, id: SensorId, action: Action) -> Effect {
     :sleep => sensor.power = :asleep
     :crash => sensor.power = :down
     :restart => {
-      // allow(slow-guard): it checks that the nonce is fresh, among this device's messages alone.
-      sensor.link.restart(@nonces.next())
+      sensor.link.restart(draw_nonce(edit @nonces, sensor.link))
       return sensor.wake()
     }
     :reset => {
-      // allow(slow-guard): it checks that the nonce is fresh, among this device's messages alone.
-      sensor.link.reset(@nonces.next())
+      sensor.link.reset(draw_nonce(edit @nonces, sensor.link))
       return sensor.wake()
     }
     :deliver(serial) => {
@@ -102,6 +105,12 @@ pub fn World.apply(edit self, id: SensorId, action: Action) -> Effect {
   }
 
   Effect {}
+}
+
+fn draw_nonce(edit nonces: random.Rng, pair: Link) -> Nonce {
+  nonce = nonces.next()
+  if not pair.is_fresh(nonce) { panic("a device drew the same 64 random bits twice") }
+  nonce
 }
 
 fn Sensor.wake(edit self) -> Effect {
