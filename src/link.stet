@@ -17,6 +17,7 @@ pub type Link {
   pub readonly device: Device,
   pub readonly in_flight: Map<Serial, Message> = Map(),
   pub readonly last_sent: Serial = 0,
+  echoes: Map<Nonce, Int> = Map(),  // How many of the welcomes in flight echo each nonce.
 
   // What an onlooker would remember. These take no space, and no node can read them.
   asked_for: ProofOnly<List<Config>> = proof_only([Config.factory()]),  // Every version so far.
@@ -58,6 +59,10 @@ pub type Link {
     every serial, message in @in_flight {
       serial > old @last_sent or identical((old @in_flight).get(serial), some(message))
     }
+  }
+
+  claim every nonce: Nonce {
+    (@echoes.get(nonce) else 0) == @in_flight.values().count(message => echoed(message) == nonce)
   }
 
   // The rest is why the rules hold.
@@ -143,7 +148,13 @@ pub fn Link.is_in_sync(self) -> Bool {
 
 // The protocol's one assumption is that a device never draws a nonce for which this is false.
 pub fn Link.is_fresh(self, nonce: Nonce) -> Bool {
-  @in_flight.all((_, message) => not (message is :to_device(:welcome(used, _)) and used == nonce))
+  claim result == every _, message in @in_flight { echoed(message) != nonce }
+
+  (@echoes.get(nonce) else 0) == 0
+}
+
+fn echoed(message: Message) -> Nonce? {
+  if message is :to_device(:welcome(nonce, _)) { nonce } else { none }
 }
 
 pub fn Link.change(edit self, name: Str, value: Str?) {
@@ -244,6 +255,7 @@ pub fn Link.deliver(edit self, serial: Serial) -> Delivery {
     },
   )
   message = reply else return Delivery { outcome, reply: none }
+  if echoed(message) is some(nonce) { @echoes.get_or_insert(nonce, 0) += 1 }
   @last_sent += 1
   @in_flight[@last_sent] = message
   Delivery { outcome, reply: @last_sent }
@@ -257,7 +269,10 @@ pub fn Link.forget(edit self, serial: Serial) {
 
   claim identical(@device, old @device) and identical(@twin, old @twin)
 
-  _ = @in_flight.swap_remove(serial)
+  message = @in_flight.swap_remove(serial) else return
+  nonce = echoed(message) else return
+  @echoes[nonce] -= 1
+  if @echoes[nonce] == 0 { _ = @echoes.swap_remove(nonce) }
 }
 
 // How many deliveries at most, starting with this one, bring the two in sync. It's 0 for a message

@@ -118,3 +118,14 @@ test "the rules hold whatever the network does" (steps: List<Step>) {
   expect link.device.config() == config(changes)
   expect link.twin.reported?.config == config(changes)
 }
+
+test "a nonce is in use until the last welcome that echoes it is gone" {
+  var link = Link.new(1)
+  hello = link.check_in()
+  for _ in 0..2 { _ = link.deliver(hello) }
+  link.forget(2)
+  link.forget(2)
+  expect not link.is_fresh(1) and link.is_fresh(2)
+  link.forget(3)
+  expect link.is_fresh(1) and link.echoes.is_empty()
+}
