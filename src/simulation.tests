@@ -299,3 +299,20 @@ test "the operator sets and clears each of three settings" {
     expect lines.contains("operator sets {name}=") and lines.contains("operator clears {name}")
   }
 }
+
+// Leaves the devices asleep until the network settles, so that even the longest run is quick.
+fn run_asleep(plan: Plan) -> Ending {
+  var simulation = Simulation.new(plan, false)
+  while simulation.agenda.next() is some(event) {
+    if simulation.is_settled or event is not :alarm(_, _) { simulation.handle(event) }
+  }
+
+  simulation.ending()
+}
+
+test "a run that's accepted has time to catch up before the clock runs out" {
+  // The second is less than a second short of the longest Duration.
+  duration = Span.of(each(320_000_000h, 1_152_921_504_606s)) else return
+  plan = Plan { ..calm_plan(duration), devices: 20 }
+  expect run_asleep(plan).catch_up_time is some(time) and 1s < time <= 2.5s
+}
