@@ -6,13 +6,9 @@ part of simulation
 // Five messages of at most 500 ms each.
 spec fn Plan.sync_time(self) -> Duration { @duration + 2.5s }
 
-// The clock stops after some 36,000 years, and catching up has to fit in before that.
-pub spec fn Plan.fits_the_clock(self) -> Bool { @duration <= 320_000_000h }
-
 // What's true between any two events. `current` has left the agenda, but hasn't been handled yet.
 spec fn Simulation.is_on_course(self, current: Event?) -> Bool {
-  @plan.fits_the_clock()
-    and @world.sensors.size == @plan.devices
+  @world.sensors.size == @plan.devices
     and @last_news_at <= @plan.sync_time()
     and @keeps_timetable()
     and (if current is some(event) { @may_come_at(@agenda.now, event) })
@@ -61,7 +57,6 @@ spec fn Simulation.is_connected(self, id: SensorId) -> Bool {
 // Whether the network has just settled, and this action will make the device check in.
 spec fn Simulation.starts_catching_up(self, id: SensorId, action: Action) -> Bool {
   @is_settled
-    and @plan.fits_the_clock()
     and @agenda.now == @plan.duration
     and @world.is_server_up
     and action is :restart | :wake | :check_in

@@ -83,7 +83,7 @@ type Simulation {
 pub fn run<E>(plan: Plan, is_traced: Bool, print: fn(Str) fails E) -> Ending uses nothing {
   // Rule 6: whatever the trouble was, and whatever late messages still arrive, every device is in
   // sync within 2.5 s of settling, and is still in sync at the end.
-  claim if succeeds and plan.fits_the_clock() {
+  claim if succeeds {
     result.catch_up_time is some(time)
       and time <= 2.5s
       and result.world.sensors.size == plan.devices
@@ -92,7 +92,7 @@ pub fn run<E>(plan: Plan, is_traced: Bool, print: fn(Str) fails E) -> Ending use
 
   var simulation = Simulation.new(plan, is_traced)
   while simulation.agenda.next() is some(event) {
-    invariant if plan.fits_the_clock() { simulation.is_on_course(none) }
+    invariant simulation.is_on_course(none)
 
     simulation.handle(event)
     if not simulation.unprinted.is_empty() { print(replace(edit simulation.unprinted, "")) }
@@ -103,7 +103,7 @@ pub fn run<E>(plan: Plan, is_traced: Bool, print: fn(Str) fails E) -> Ending use
 
 fn Simulation.new(plan: Plan, is_traced: Bool) -> Simulation {
   claim result.plan == plan
-  claim if plan.fits_the_clock() { result.is_on_course(none) }
+  claim result.is_on_course(none)
 
   var simulation = Simulation {
     plan,
