@@ -34,6 +34,7 @@
 - In `run`, a rate is an average, however short the run. A crash that finds its node down is skipped.
 - In `run`, a message takes 20 to 500 ms unless it's delayed. A gateway holds messages for a sleeping
   device until it wakes. In `play` there's no gateway, and the delivery fails.
+- A `--duration` over 320,000,000 hours (some 36,000 years) is refused, as the clock would run out.
 - When the network settles, every node comes up, and devices have 10 seconds to catch up. They then
   only listen, until the last delayed message has arrived, and have to be in sync still.
 - `play` stops at the first bad line, after printing what the earlier lines did.

@@ -4,7 +4,7 @@ import io
 import ./narration
 import ./network { Faults, Percent, Span }
 import ./script
-import ./simulation { DeviceCount, PerHour, Plan }
+import ./simulation { DeviceCount, PerHour, Plan, RunLength }
 
 // Rule 7: nothing draws on the real time or on real randomness, not even for a seed.
 claim never uses Clock
@@ -16,17 +16,17 @@ type Command =
   | play(script: cli.File?)  // follow a script from a file, or from standard input
 
 data RunOptions {
-  seed: Int = 1,             // the same seed and options give the same run
-  devices: DeviceCount = 3,  // how many devices there are
-  duration: Span = 24h,      // simulated time until the network settles
-  loss: Percent = 20,        // percent of messages that are lost
-  repeat: Percent = 20,      // percent of the rest that arrive two to four times
-  delay: Percent = 20,       // percent of copies that are held up
-  max_delay: Span = 30m,     // the longest that one is held up
-  changes: PerHour = 6,      // operator's changes an hour, for each device
-  crashes: PerHour = 1,      // crashes an hour, for each device and the server
-  resets: PerHour = 1,       // factory resets an hour, for each device
-  trace: Bool,               // print every event
+  seed: Int = 1,              // the same seed and options give the same run
+  devices: DeviceCount = 3,   // how many devices there are
+  duration: RunLength = 24h,  // simulated time until the network settles
+  loss: Percent = 20,         // percent of messages that are lost
+  repeat: Percent = 20,       // percent of the rest that arrive two to four times
+  delay: Percent = 20,        // percent of copies that are held up
+  max_delay: Span = 30m,      // the longest that one is held up
+  changes: PerHour = 6,       // operator's changes an hour, for each device
+  crashes: PerHour = 1,       // crashes an hour, for each device and the server
+  resets: PerHour = 1,        // factory resets an hour, for each device
+  trace: Bool,                // print every event
 }
 
 Command is cli.Cli

@@ -156,4 +156,14 @@ test "an option that's out of range is refused" with scenarios {
   })
 }
 
+test "a duration is refused if it leaves the clock no room to catch up" with scenarios {
+  expect RunLength.of(320_000_000h) is not none
+  with_tool(() => {
+    expect run_command("run --duration 320000000h1us") == CommandResult {
+      exit_code: 2,
+      stderr: "reconcile: --duration: has to be from 0s to 320000000h (see --help)\n",
+    }
+  })
+}
+
 expect verdict(none) == (1, "FAILED: a device didn't catch up and stay in sync.")

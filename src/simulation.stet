@@ -5,7 +5,7 @@ import random { Rng }
 import ./agenda { Agenda }
 import ./link { Serial }
 import ./narration
-import ./network { Faults, Span }
+import ./network { Faults }
 import ./rules
 import ./tally { Tally }
 import ./world { Action, Effect, SensorId, World }
@@ -24,10 +24,13 @@ pub const grace = awake_time
 pub type PerHour = Int where 0 <= it <= 3_600_000
 pub type DeviceCount = Int where it >= 1
 
+// The clock stops after some 36,000 years, and catching up has to fit in before that.
+pub type RunLength = Duration where 0s <= it <= 320_000_000h, "has to be from 0s to 320000000h"
+
 pub data Plan {
   seed: Int,
   devices: DeviceCount,
-  duration: Span,
+  duration: RunLength,
   faults: Faults,
   changes: PerHour,  // The rates are for each node.
   crashes: PerHour,

@@ -132,7 +132,7 @@ fn ranges_up_to(times: [Duration], limit: Duration) -> Bool {
 }
 
 // One device and no trouble.
-fn calm_plan(duration: Span) -> Plan {
+fn calm_plan(duration: RunLength) -> Plan {
   Plan { seed: 1, devices: 1, duration, faults: Faults {}, changes: 0, crashes: 0, resets: 0 }
 }
 
@@ -312,7 +312,7 @@ fn run_asleep(plan: Plan) -> Ending {
 
 test "a run that's accepted has time to catch up before the clock runs out" {
   // The second is less than a second short of the longest Duration.
-  duration = Span.of(each(320_000_000h, 1_152_921_504_606s)) else return
+  duration = RunLength.of(each(320_000_000h, 1_152_921_504_606s)) else return
   plan = Plan { ..calm_plan(duration), devices: 20 }
   expect run_asleep(plan).catch_up_time is some(time) and 1s < time <= 2.5s
 }
