@@ -104,6 +104,13 @@ test "a script that's missing or isn't text is refused" with scenarios {
   })
 }
 
+test "a script's control characters never reach the terminal" with scenarios {
+  with_tool(() => {
+    expect run_command("play", input: "device a\u{1b}[2K\nset a\u{1b}[2K x\u{7} \u{202e}1\n").stdout
+      == "a\u{fffd}[2K: operator sets x\u{fffd}=\u{fffd}1: wants v1 [x\u{fffd}=\u{fffd}1]\n"
+  })
+}
+
 test "a run with no trouble only has its devices join" with scenarios {
   with_tool(() => {
     result = run_command("run --devices 2 --duration 0s")
