@@ -1,4 +1,5 @@
 // Puts what happens in a world, and how things stand, into words.
+import printf
 import unicode
 import ./link { Link, Message, Serial }
 import ./protocol { Config, Report }
@@ -16,7 +17,7 @@ pub fn event(sensor: Sensor, action: Action, effect: Effect) -> Text {
   }
 
   if effect.sent is some(serial) { line.add("; sends {numbered_message(sensor.link, serial)}") }
-  line
+  printf.replace_control_chars(line)
 }
 
 // Describes a crash or a restart that has just happened.
