@@ -2,6 +2,7 @@
 // can only change a Link through `apply`, so its claims hold for all that they do.
 import cost
 import random
+import ./device { Device }
 import ./link { Link, Serial }
 import ./protocol { Nonce }
 import ./rules
@@ -67,6 +68,17 @@ pub fn World.apply(edit self, id: SensorId, action: Action) -> Effect {
     identical(@sensors[id], was) and result.sent is none
   }
 
+  // A device that boots has its flash, or after a reset nothing, and the next random number. So no
+  // counter survives a reset, even as a nonce.
+  spec nonce = next_nonce(old @nonces)
+  claim if action is :reset {
+    identical(@sensors[id].link.device, Device.boot(none, nonce))
+  }
+
+  claim if action is :restart {
+    identical(@sensors[id].link.device, Device.boot(was.link.device.saved, nonce))
+  }
+
   claim rules.never_goes_back(was.link, @sensors[id].link, action)
   claim rules.ignores_past_lives(was.link, @sensors[id].link, action)
   claim rules.holds_last_report(was.link, @sensors[id].link, action, result)
@@ -111,6 +123,12 @@ fn draw_nonce(edit nonces: random.Rng, pair: Link) -> Nonce {
   nonce = nonces.next()
   if not pair.is_fresh(nonce) { panic("a device drew the same 64 random bits twice") }
   nonce
+}
+
+// For claims: what the generator would give, without drawing it.
+fn next_nonce(nonces: random.Rng) -> Nonce {
+  var ahead = copy nonces
+  ahead.next()
 }
 
 fn Sensor.wake(edit self) -> Effect {
