@@ -76,6 +76,9 @@ fn Player.sync(edit self, id: SensorId) -> Text {
   claim @world.sensors[id].link.last_sent <= was.link.last_sent + 5
   claim terminates
 
+  // It gets there without wiping the device.
+  claim @world.sensors[id].link.reset_after == was.link.reset_after
+
   (waking, first_line) = @apply(id, :wake)
   var sent = waking.sent, lines = first_line
   while sent is some(serial) {
@@ -86,6 +89,7 @@ fn Player.sync(edit self, id: SensorId) -> Text {
     spec hops = if sent is some(next) { now.hops_to_sync(next) } else { 0 }
 
     invariant identical(now.twin.desired, was.link.twin.desired)
+    invariant now.reset_after == was.link.reset_after
     invariant now.last_sent + max(hops - 1, 0) <= was.link.last_sent + 5
     invariant if sent is not none { hops > 0 } else if are_up { now.is_in_sync() }
     decreases hops

@@ -139,6 +139,11 @@ fn Simulation.handle(edit self, event: Event) {
   claim @plan == old @plan
   claim if (old self).is_on_course(event) { @is_on_course(none) }
 
+  // Rule 6, by the clock and not by the time that's reported: after 2.5 s, no device is behind.
+  claim if (old self).is_on_course(event) and @agenda.now > @plan.duration + 2.5s {
+    every sensor in @world.sensors { sensor.link.is_in_sync() }
+  }
+
   match event {
     :trouble(trouble) => {
       @cause(trouble)
