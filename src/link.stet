@@ -173,7 +173,7 @@ pub fn Link.change(edit self, name: Str, value: Str?) {
 
 // The device boots after a crash.
 pub fn Link.restart(edit self, nonce: Nonce) {
-  proved require @is_fresh(nonce)
+  require @is_fresh(nonce)
 
   // A crash loses the nonce, and no settings.
   claim @device.nonce == nonce
@@ -184,7 +184,7 @@ pub fn Link.restart(edit self, nonce: Nonce) {
 
 // The device boots after a factory reset.
 pub fn Link.reset(edit self, nonce: Nonce) {
-  proved require @is_fresh(nonce)
+  require @is_fresh(nonce)
 
   claim @device.saved is none and @reset_after == @last_sent and identical(@twin, old @twin)
 

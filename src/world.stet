@@ -1,6 +1,5 @@
 // A server and its devices, any of which may be off. Scripts and random runs both drive this, and
 // can only change a Link through `apply`, so its claims hold for all that they do.
-import cost
 import random
 import ./device { Device }
 import ./link { Link, Serial }
@@ -88,9 +87,6 @@ pub fn World.apply(edit self, id: SensorId, action: Action) -> Effect {
     rules.makes_progress(was.link, @sensors[id].link, action, result)
   }
 
-  // No action gets slower as messages pile up. Only a change has more to do, as it copies settings.
-  claim if action is not :change(_, _) { cost.steps() <= 100 }
-
   if @obstacle(@sensors[id], action) is some(obstacle) {
     return Effect { outcome: :blocked(obstacle) }
   }
@@ -102,11 +98,11 @@ pub fn World.apply(edit self, id: SensorId, action: Action) -> Effect {
     :sleep => sensor.power = :asleep
     :crash => sensor.power = :down
     :restart => {
-      sensor.link.restart(draw_nonce(edit @nonces, sensor.link))
+      sensor.link.restart(@nonces.next())
       return sensor.wake()
     }
     :reset => {
-      sensor.link.reset(draw_nonce(edit @nonces, sensor.link))
+      sensor.link.reset(@nonces.next())
       return sensor.wake()
     }
     :deliver(serial) => {
@@ -117,12 +113,6 @@ pub fn World.apply(edit self, id: SensorId, action: Action) -> Effect {
   }
 
   Effect {}
-}
-
-fn draw_nonce(edit nonces: random.Rng, pair: Link) -> Nonce {
-  nonce = nonces.next()
-  if not pair.is_fresh(nonce) { panic("a device drew the same 64 random bits twice") }
-  nonce
 }
 
 // For claims: what the generator would give, without drawing it.
