@@ -3,6 +3,7 @@
 import ./device { Device }
 import ./protocol { Config, Epoch, Nonce, Report, ToDevice, ToServer }
 import ./server { Twin }
+import ./settings { Change }
 
 pub type Message = to_server(ToServer) | to_device(ToDevice)
 
@@ -157,17 +158,18 @@ fn echoed(message: Message) -> Nonce? {
   if message is :to_device(:welcome(nonce, _)) { nonce } else { none }
 }
 
-pub fn Link.change(edit self, name: Str, value: Str?) {
-  // Rule 5: a change makes a new version, which differs from the last in that setting alone.
+pub fn Link.change(edit self, change: Change) {
+  // Rule 5: a change makes a new version, which differs from the last in those settings alone.
   claim @asked_for == old @asked_for + [@twin.desired]
-  claim @twin.desired.settings.get(name) == value
-  claim every other: Text {
-    other == name or @twin.desired.settings.get(other) == (old @twin).desired.settings.get(other)
-  }
+  claim settings.is_changed(
+    (old @twin).desired.settings.value,
+    @twin.desired.settings.value,
+    change,
+  )
 
   claim identical(@device, old @device) and identical(@twin.reported, (old @twin).reported)
 
-  @twin.change(name, value)
+  @twin.change(change)
   @asked_for = proof_only(@asked_for + [@twin.desired])
 }
 

@@ -52,6 +52,27 @@ test "a script on standard input can clear a setting, and act on nodes that are 
   })
 }
 
+test "a line with several settings makes one version, and repeats them as typed" with scenarios {
+  input = """
+    device a
+    set a low 2 rate low high 2
+    clear a rate gain low
+    crash server
+    set a low 1 high 5
+
+    """
+  expected = """
+    a: operator sets low=2 rate=low high=2: wants v1 [high=2 low=2 rate=low]
+    a: operator clears rate gain low: wants v2 [high=2]
+    server: crashes
+    a: operator sets low=1 high=5: fails, the server is down
+
+    """
+  with_tool(() => {
+    expect run_command("play", input: input) == CommandResult { stdout: expected }
+  })
+}
+
 test "each line of a script acts on the device that it names" with scenarios {
   input = """
     device a
@@ -81,6 +102,10 @@ test "a mistake in a script stops it, and names the line" with scenarios {
   (line, problem): (Str, script.Problem) = each(
     ("jump a", :unknown_command),
     ("set a rate", :unknown_command),
+    ("set a low 1 high", :unknown_command),
+    ("clear a", :unknown_command),
+    ("set a low 1 high 2 low 1", :named_twice),
+    ("clear a low high low", :named_twice),
     ("wake b", :unknown_device),
     ("reset server", :unknown_device),
     ("device a", :name_taken),

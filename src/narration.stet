@@ -3,15 +3,14 @@ import printf
 import unicode
 import ./link { Link, Message, Serial }
 import ./protocol { Config, Report }
+import ./settings { Change }
 import ./world { Action, Effect, Obstacle, Outcome, Sensor, World }
 
 // Describes an action that has just been applied to this sensor.
 pub fn event(sensor: Sensor, action: Action, effect: Effect) -> Text {
   var line = "{sensor.name}: {action_text(sensor.link, action)}"
   match effect.outcome {
-    :done => if action is :change(_, _) {
-      line.add(": wants {config_text(sensor.link.twin.desired)}")
-    }
+    :done => if action is :change(_) { line.add(": wants {config_text(sensor.link.twin.desired)}") }
     :handled(outcome) => line.add(": {outcome_text(outcome)}")
     :blocked(obstacle) => line.add(": fails, {obstacle_text(obstacle)}")
   }
@@ -52,8 +51,7 @@ pub fn status(world: World) -> Text {
 
 fn action_text(pair: Link, action: Action) -> Text {
   match action {
-    :change(name, some(value)) => "operator sets {name}={value}"
-    :change(name, none) => "operator clears {name}"
+    :change(change) => change_text(change)
     :wake => "wakes"
     :check_in => "checks in"
     :sleep => "sleeps"
@@ -62,6 +60,13 @@ fn action_text(pair: Link, action: Action) -> Text {
     :reset => "is factory reset"
     :deliver(serial) => "delivery of {numbered_message(pair, serial)}"
     :lose(serial) => "#{serial} is lost"
+  }
+}
+
+fn change_text(change: Change) -> Text {
+  match change {
+    :set(values) => "operator sets {values.map((name, value) => "{name}={value}").join(" ")}"
+    :clear(names) => "operator clears {names.keys().join(" ")}"
   }
 }
 

@@ -1,4 +1,5 @@
 import random
+import ./samples { setting }
 
 fn narrate(edit place: World, action: Action) -> Text {
   effect = place.apply(0, action)
@@ -9,9 +10,9 @@ test "events and the status table say what happened" {
   var place = World.new(random.new(1))
   _ = place.add_sensor("porch")
   _ = place.add_sensor("attic")
-  expect narrate(edit place, :change("rate", "5"))
+  expect narrate(edit place, :change(setting("rate", "5")))
     == "porch: operator sets rate=5: wants v1 [rate=5]"
-  expect narrate(edit place, :change("mode", "eco"))
+  expect narrate(edit place, :change(setting("mode", "eco")))
     == "porch: operator sets mode=eco: wants v2 [mode=eco rate=5]"
   expect narrate(edit place, :check_in) == "porch: checks in: fails, the device is asleep"
   expect narrate(edit place, :wake).starts_with("porch: wakes; sends #1 hello(")

@@ -1,6 +1,7 @@
 // The rules of NOTES.md, as they apply to one action. `was` is the device's link before the action,
 // and `now` is its link afterward. World.apply claims them all.
 import ./link { Link, Serial }
+import ./settings
 import ./world { Action, Effect, Power, Sensor }
 
 pub spec fn is_done(effect: Effect) -> Bool { effect.outcome is not :blocked(_) }
@@ -8,7 +9,7 @@ pub spec fn is_done(effect: Effect) -> Bool { effect.outcome is not :blocked(_) 
 // Whether the nodes that the action needs are on.
 pub spec fn can_happen(action: Action, sensor: Sensor, is_server_up: Bool) -> Bool {
   match action {
-    :change(_, _) => is_server_up
+    :change(_) => is_server_up
     :deliver(serial) if sensor.link.in_flight.get(serial) is some(:to_server(_)) => is_server_up
     :deliver(_) | :check_in => sensor.power is :awake
     :wake | :sleep | :crash => sensor.power is not :down
@@ -21,7 +22,7 @@ pub spec fn power_after(action: Action, before: Power) -> Power {
     :wake | :restart | :reset => :awake
     :sleep => :asleep
     :crash => :down
-    :change(_, _) | :check_in | :deliver(_) | :lose(_) => before
+    :change(_) | :check_in | :deliver(_) | :lose(_) => before
   }
 }
 
@@ -57,16 +58,13 @@ pub spec fn holds_last_report(was: Link, now: Link, action: Action, effect: Effe
   }
 }
 
-// Rule 5: an accepted change alters that setting alone, and nothing else alters any.
+// Rule 5: an accepted change alters those settings alone, and nothing else alters any.
 pub spec fn keeps_changes(was: Link, now: Link, action: Action, effect: Effect) -> Bool {
   wanted = was.twin.desired
   wants = now.twin.desired
-  if is_done(effect) and action is :change(name, value) {
+  if is_done(effect) and action is :change(change) {
     wants.version == wanted.version + 1
-      and wants.settings.get(name) == value
-      and every other: Text {
-        other == name or wants.settings.get(other) == wanted.settings.get(other)
-      }
+      and settings.is_changed(wanted.settings.value, wants.settings.value, change)
   } else {
     identical(wants, wanted)
   }
@@ -84,14 +82,14 @@ pub spec fn makes_progress(was: Link, now: Link, action: Action, effect: Effect)
       } else {
         now.is_in_sync()
       }
-    :change(_, _) | :sleep | :crash | :lose(_) => effect.sent is none
+    :change(_) | :sleep | :crash | :lose(_) => effect.sent is none
   }
 }
 
 // Rule 6: only a change or a reset takes a device out of sync. Besides those, only a restart or the
 // loss of its own message can set an exchange back.
 pub spec fn keeps_progress(was: Link, now: Link, action: Action, effect: Effect) -> Bool {
-  if action is :change(_, _) | :reset { return true }
+  if action is :change(_) | :reset { return true }
   if was.is_in_sync() and not now.is_in_sync() { return false }
   action is :restart or every serial: Serial {
     if was.hops_to_sync(serial) > 0 and not (action is :lose(lost) and lost == serial) {

@@ -3,6 +3,8 @@
 import random
 import ./link { Serial }
 import ./narration
+import ./protocol { Settings }
+import ./settings { Change }
 import ./world { Action, Effect, SensorId, World }
 
 pub table Problem | message: LogLine {
@@ -11,6 +13,7 @@ pub table Problem | message: LogLine {
   unknown_device  | "no such device; add it with `device NAME`"
   name_taken      | "that name is taken"
   unknown_message | "no such message has been sent for that device"
+  named_twice     | "a setting is named twice"
 }
 
 pub type Player { world: World, ids: Map<Text, SensorId> = Map() }
@@ -23,14 +26,15 @@ pub fn Player.play(edit self, line: [u8]) -> Text uses nothing {
   text = line.utf8() else fail Problem.not_utf8
   if text.is_blank() or text.trim().starts_with("#") { return "" }
 
-  match text.words().list() {
+  words = text.words().list()
+  match words {
     ["device", name] => {
       if name == "server" or @ids.has(name) { fail Problem.name_taken }
       @ids[name] = @world.add_sensor(name)
       ""
     }
-    ["set", name, setting, value] => @act(name, :change(setting, value))
-    ["clear", name, setting] => @act(name, :change(setting, none))
+    ["set", name, _, _, ..] => @act(name, :change(parse_set(words[2..])))
+    ["clear", name, _, ..] => @act(name, :change(parse_clear(words[2..])))
     ["crash", "server"] => @switch_server(false)
     ["restart", "server"] => @switch_server(true)
     ["wake", name] => @act(name, :wake)
@@ -43,6 +47,27 @@ pub fn Player.play(edit self, line: [u8]) -> Text uses nothing {
     ["show"] => narration.status(@world)
     else => fail Problem.unknown_command
   }
+}
+
+// Reads SETTING VALUE, any number of times.
+fn parse_set(words: [Str]) -> Change {
+  var values: Settings = Map()
+  for pair in words.chunks(2) {
+    [name, value] = pair else fail Problem.unknown_command
+    if values.has(name) { fail Problem.named_twice }
+    values[name] = value
+  }
+
+  :set(values)
+}
+
+fn parse_clear(words: [Str]) -> Change {
+  var names = Set<Text>()
+  for name in words {
+    if not names.add(name) { fail Problem.named_twice }
+  }
+
+  :clear(names)
 }
 
 fn Player.id(self, name: Str) -> SensorId { @ids.get(name) else fail Problem.unknown_device }

@@ -1,6 +1,7 @@
 // The rules that the server follows. It keeps a Twin for each device, and must write the Twin to
 // disk before it sends a reply or confirms a change. So a crash has nothing to lose.
 import ./protocol { Config, Report, ToDevice, ToServer }
+import ./settings { Change }
 
 // All that the server knows about one device.
 pub type Twin {
@@ -14,11 +15,10 @@ pub type Outcome = welcomed | recorded | nothing_new | stale
 
 pub fn Twin.new() -> Twin { Twin {} }
 
-// Gives a setting a value, or with none returns it to the factory's.
-pub fn Twin.change(edit self, name: Str, value: Str?) {
-  var settings = copy @desired.settings.value
-  if value is some(text) { settings[name] = text } else { _ = settings.swap_remove(name) }
-  @desired = Config { version: @desired.version + 1, settings: Frozen.of(settings) }
+// However many settings it names, a change makes one version.
+pub fn Twin.change(edit self, change: Change) {
+  wanted = change.applied_to(@desired.settings.value)
+  @desired = Config { version: @desired.version + 1, settings: wanted }
 }
 
 // Epochs come first, because a reset takes a device's version back to 0.

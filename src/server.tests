@@ -1,16 +1,16 @@
-import ./samples { config, report }
+import ./samples { clearing, config, report, setting }
 
 fn twin_wanting(version: Int) -> Twin {
   var twin = Twin.new()
-  for rate in 1..=version { twin.change("rate", "{rate}") }
+  for rate in 1..=version { twin.change(setting("rate", "{rate}")) }
   twin
 }
 
 test "each change makes a new version, and leaves the other settings alone" {
   var twin = twin_wanting(2)
-  twin.change("mode", "eco")
+  twin.change(setting("mode", "eco"))
   expect twin.desired.settings.value == Map.of_pairs([("rate", "2"), ("mode", "eco")])
-  twin.change("rate", none)
+  twin.change(clearing("rate"))
   expect twin.desired.settings.value == Map.of_pairs([("mode", "eco")])
   expect twin.desired.version == 4
 }

@@ -7,6 +7,7 @@ import ./link { Serial }
 import ./narration
 import ./network { Faults }
 import ./rules
+import ./settings { Change }
 import ./tally { Tally }
 import ./world { Action, Effect, SensorId, World }
 
@@ -183,7 +184,7 @@ fn random_gap(edit rng: Rng, rate: PerHour) -> Duration {
 
 fn Simulation.cause(edit self, trouble: Trouble) {
   match trouble {
-    :change(id) => _ = @act(id, random_change(edit @rng))
+    :change(id) => _ = @act(id, :change(random_change(edit @rng)))
     :reset(id) => @rouse(id, :reset)
     :crash(id) => if @world.sensors[id].power is not :down {
       _ = @act(id, :crash)
@@ -196,11 +197,11 @@ fn Simulation.cause(edit self, trouble: Trouble) {
   }
 }
 
-fn random_change(edit rng: Rng) -> Action {
-  names = ["gain", "rate", "threshold"]
+fn random_change(edit rng: Rng) -> Change {
+  names: List<Text> = ["gain", "rate", "threshold"]
   name = names[rng.below(names.size)]
-  if network.happens(edit rng, 10) { return :change(name, none) }
-  :change(name, "{rng.between(1, 99)}")
+  if network.happens(edit rng, 10) { return :clear(Set.of([name])) }
+  :set(Map.of_pairs([(name, "{rng.between(1, 99)}")]))
 }
 
 fn Simulation.switch_server(edit self, is_up: Bool) {

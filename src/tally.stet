@@ -21,8 +21,8 @@ pub data Tally {
 
 pub fn Tally.count(edit self, action: Action, effect: Effect) {
   match (action, effect.outcome) {
-    (:change(_, _), :done) => @changes += 1
-    (:change(_, _), :blocked(_)) => @refused_changes += 1
+    (:change(_), :done) => @changes += 1
+    (:change(_), :blocked(_)) => @refused_changes += 1
     (:crash, :done) => @device_crashes += 1
     (:reset, :done) => @resets += 1
     (:deliver(_), :blocked(_)) => @missed += 1

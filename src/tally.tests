@@ -1,3 +1,5 @@
+import ./samples { setting }
+
 test "each count is printed beside its own label" {
   counts = Tally {
     sent: 1,
@@ -41,7 +43,7 @@ test "a copy counts as delayed if it takes over 500 ms" {
 test "refused changes and missed messages are counted apart" {
   var counts = Tally {}
   blocked = Effect { outcome: :blocked(:server_down) }
-  counts.count(:change("rate", "1"), blocked)
+  counts.count(:change(setting("rate", "1")), blocked)
   expect counts == Tally { refused_changes: 1 }
   counts.count(:deliver(1), blocked)
   expect counts == Tally { refused_changes: 1, missed: 1 }

@@ -5,6 +5,7 @@ import ./device { Device }
 import ./link { Link, Serial }
 import ./protocol { Nonce }
 import ./rules
+import ./settings { Change }
 
 // A position in `World.sensors`.
 pub type SensorId = Int
@@ -14,7 +15,7 @@ pub data Sensor { name: Text, power: Power, link: Link }
 
 // Something that happens to one device, or to its settings or messages.
 pub type Action =
-  | change(Text, Text?)  // The operator gives a setting a value, or with none clears it.
+  | change(Change)
   | wake
   | check_in
   | sleep
@@ -93,7 +94,7 @@ pub fn World.apply(edit self, id: SensorId, action: Action) -> Effect {
 
   edit sensor = @sensors[id]
   match action {
-    :change(name, value) => sensor.link.change(name, value)
+    :change(change) => sensor.link.change(change)
     :wake | :check_in => return sensor.wake()
     :sleep => sensor.power = :asleep
     :crash => sensor.power = :down
@@ -135,7 +136,7 @@ fn World.obstacle(self, sensor: Sensor, action: Action) -> Obstacle? {
   }
 
   match action {
-    :change(_, _) => at_server
+    :change(_) => at_server
     :deliver(serial) => if sensor.link.in_flight[serial] is :to_server(_) {
       at_server
     } else {

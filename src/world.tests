@@ -1,3 +1,5 @@
+import ./samples { setting }
+
 // Device 0 is awake, and message 2 is its welcome.
 fn world_with_welcome() -> World {
   var world = World.new(random.new(1))
@@ -35,7 +37,8 @@ test "a crashed server refuses changes and misses messages, but what it sent sti
   var world = world_with_welcome()
   twin = world.sensors[0].link.twin
   world.is_server_up = false
-  expect world.apply(0, each(:change("rate", "1"), :deliver(1))).outcome == :blocked(:server_down)
+  expect world.apply(0, each(:change(setting("rate", "1")), :deliver(1))).outcome
+    == :blocked(:server_down)
   expect world.sensors[0].link.twin == twin
   expect world.apply(0, :deliver(2)).outcome == :handled(:at_device(:joined))
 }
@@ -44,7 +47,7 @@ test "one device's change and reset leave another alone" {
   var world = world_with_welcome()
   porch = world.sensors[0].link
   attic = world.add_sensor("attic")
-  _ = world.apply(attic, :change("rate", "1"))
+  _ = world.apply(attic, :change(setting("rate", "1")))
   _ = world.apply(attic, :reset)
   expect world.sensors[0].link.twin == porch.twin and world.sensors[0].link.device == porch.device
 }
