@@ -1,7 +1,7 @@
 // One device, the server's record of it, and the messages between them. The caller plays the
 // network: it may deliver any message in flight, at any time, any number of times, or never.
 import ./device { Device }
-import ./protocol { Config, Epoch, Nonce, Report, ToDevice, ToServer }
+import ./protocol { Config, Epoch, Nonce, Report, Settings, ToDevice, ToServer }
 import ./server { Twin }
 import ./settings { Change }
 
@@ -46,7 +46,8 @@ pub type Link {
   claim every method {
     @newest_run == max(old @newest_run, @device.config().version)
   }
-  claim every method except [change] { identical(@asked_for, old @asked_for) }
+  claim every method except [change, inherit] { identical(@asked_for, old @asked_for) }
+  claim every method except [change] { identical(@twin.own, (old @twin).own) }
   claim every method except [reset] {
     @reset_after == old @reset_after and @device.config().version >= (old @device).config().version
   }
@@ -158,19 +159,38 @@ fn echoed(message: Message) -> Nonce? {
   if message is :to_device(:welcome(nonce, _)) { nonce } else { none }
 }
 
-pub fn Link.change(edit self, change: Change) {
-  // Rule 5: a change makes a new version, which differs from the last in those settings alone.
+pub fn Link.change(edit self, change: Change, inherited: Frozen<Settings>) {
+  // Rule 5: a change makes a new version, and alters only the own settings that it names.
   claim @asked_for == old @asked_for + [@twin.desired]
-  claim settings.is_changed(
-    (old @twin).desired.settings.value,
-    @twin.desired.settings.value,
-    change,
-  )
+  claim settings.is_changed((old @twin).own.value, @twin.own.value, change)
 
+  claim @follows(inherited.value)
   claim identical(@device, old @device) and identical(@twin.reported, (old @twin).reported)
 
-  @twin.change(change)
+  @twin.change(change, inherited)
   @asked_for = proof_only(@asked_for + [@twin.desired])
+}
+
+// Returns whether that made a new version.
+pub fn Link.inherit(edit self, inherited: Frozen<Settings>) -> Bool {
+  claim result == (@twin.desired.settings != (old @twin).desired.settings)
+  claim if result {
+    @asked_for == old @asked_for + [@twin.desired]
+  } else {
+    identical(self, old self)
+  }
+
+  claim @follows(inherited.value)
+  claim identical(@device, old @device) and identical(@twin.reported, (old @twin).reported)
+
+  if not @twin.inherit(inherited) { return false }
+  @asked_for = proof_only(@asked_for + [@twin.desired])
+  true
+}
+
+// Rule 8, given the settings of the device's group.
+pub spec fn Link.follows(self, inherited: Settings) -> Bool {
+  settings.is_laid_over(@twin.own.value, inherited, @twin.desired.settings.value)
 }
 
 // The device boots after a crash.

@@ -1,5 +1,5 @@
 import ./protocol { Report }
-import ./samples { config, report, setting }
+import ./samples { config, no_group, report, setting }
 
 // The device checks in, and each message arrives at once. Returns how many there were.
 fn Link.talk(edit self) -> Int {
@@ -11,7 +11,7 @@ fn Link.talk(edit self) -> Int {
 
 test "a new device catches up in five messages, and then checks in with one" {
   var link = Link.new(1)
-  link.change(setting("rate", "1"))
+  link.change(setting("rate", "1"), no_group())
   expect not link.is_in_sync()
   expect link.talk() == 5
   expect link.is_in_sync() and link.twin.reported == report(1, 1)
@@ -20,9 +20,9 @@ test "a new device catches up in five messages, and then checks in with one" {
 
 test "replaying a whole earlier life does nothing to a reset device" {
   var link = Link.new(1)
-  link.change(setting("rate", "1"))
+  link.change(setting("rate", "1"), no_group())
   _ = link.talk()
-  link.change(setting("rate", "2"))
+  link.change(setting("rate", "2"), no_group())
   _ = link.talk()
   link.reset(2)
   for serial in 1..=link.last_sent { _ = link.deliver(serial) }
@@ -40,7 +40,7 @@ test "a late hello from a dead life doesn't lock out the living one" {
   link.reset(2)
   _ = link.talk()
   _ = link.deliver(late_hello)
-  link.change(setting("rate", "1"))
+  link.change(setting("rate", "1"), no_group())
   _ = link.talk()
   expect link.is_in_sync()
 }
@@ -48,9 +48,9 @@ test "a late hello from a dead life doesn't lock out the living one" {
 test "a late update that overtakes a check-in carries the exchange on" {
   var link = Link.new(1)
   _ = link.talk()
-  link.change(setting("rate", "1"))
+  link.change(setting("rate", "1"), no_group())
   late_update = link.deliver(link.check_in()).reply else panic("the device is behind")
-  link.change(setting("rate", "2"))
+  link.change(setting("rate", "2"), no_group())
   check_in = link.check_in()
 
   // The device reports version 1, which makes the check-in stale before it arrives.
@@ -63,7 +63,7 @@ test "a late update that overtakes a check-in carries the exchange on" {
 
 test "a crash keeps the settings and the epoch" {
   var link = Link.new(1)
-  link.change(setting("rate", "1"))
+  link.change(setting("rate", "1"), no_group())
   _ = link.talk()
   link.restart(2)
   expect link.is_in_sync() and link.talk() == 1
@@ -81,7 +81,7 @@ test "the rules hold whatever the network does" (steps: List<Step>) {
     match step {
       :change => {
         changes += 1
-        link.change(setting("rate", "{changes}"))
+        link.change(setting("rate", "{changes}"), no_group())
       }
       :check_in => _ = link.check_in()
       :talk => next = link.check_in()

@@ -4,13 +4,16 @@ import unicode
 import ./link { Link, Message, Serial }
 import ./protocol { Config, Report }
 import ./settings { Change }
-import ./world { Action, Effect, Obstacle, Outcome, Sensor, World }
+import ./world { Action, Effect, Obstacle, Outcome, Sensor, SensorId, World }
 
 // Describes an action that has just been applied to this sensor.
-pub fn event(sensor: Sensor, action: Action, effect: Effect) -> Text {
-  var line = "{sensor.name}: {action_text(sensor.link, action)}"
+pub fn event(world: World, id: SensorId, action: Action, effect: Effect) -> Text {
+  sensor = world.sensors[id]
+  var line = "{sensor.name}: {action_text(world, sensor.link, action)}"
   match effect.outcome {
-    :done => if action is :change(_) { line.add(": wants {config_text(sensor.link.twin.desired)}") }
+    :done => if action is :change(_) | :move(_) {
+      line.add(": {wants_text(sensor, effect.is_new_version)}")
+    }
     :handled(outcome) => line.add(": {outcome_text(outcome)}")
     :blocked(obstacle) => line.add(": fails, {obstacle_text(obstacle)}")
   }
@@ -49,9 +52,11 @@ pub fn status(world: World) -> Text {
   unicode.format_table(rows, [])
 }
 
-fn action_text(pair: Link, action: Action) -> Text {
+fn action_text(world: World, pair: Link, action: Action) -> Text {
   match action {
     :change(change) => change_text(change)
+    :move(some(group)) => "operator assigns it to {world.groups[group].name}"
+    :move(none) => "operator unassigns it"
     :wake => "wakes"
     :check_in => "checks in"
     :sleep => "sleeps"
@@ -68,6 +73,11 @@ fn change_text(change: Change) -> Text {
     :set(values) => "operator sets {values.map((name, value) => "{name}={value}").join(" ")}"
     :clear(names) => "operator clears {names.keys().join(" ")}"
   }
+}
+
+fn wants_text(sensor: Sensor, is_new_version: Bool) -> Text {
+  verb = if is_new_version { "wants" } else { "still wants" }
+  "{verb} {config_text(sensor.link.twin.desired)}"
 }
 
 table outcome_text(outcome: link.Outcome) -> Str {

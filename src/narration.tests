@@ -3,7 +3,7 @@ import ./samples { setting }
 
 fn narrate(edit place: World, action: Action) -> Text {
   effect = place.apply(0, action)
-  event(place.sensors[0], action, effect)
+  event(place, 0, action, effect)
 }
 
 test "events and the status table say what happened" {

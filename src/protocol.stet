@@ -16,7 +16,7 @@ pub type Nonce = u64
 // The server's number for one life of a device.
 pub type Epoch = Int where it >= 1
 
-// Counts the operator's changes to one device. Version 0 is the factory's settings.
+// Numbers the settings that were wanted for one device, in order. Version 0 is the factory's.
 pub type Version = Int where it >= 0
 
 // A value for each setting that differs from the factory's.

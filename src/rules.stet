@@ -9,7 +9,7 @@ pub spec fn is_done(effect: Effect) -> Bool { effect.outcome is not :blocked(_) 
 // Whether the nodes that the action needs are on.
 pub spec fn can_happen(action: Action, sensor: Sensor, is_server_up: Bool) -> Bool {
   match action {
-    :change(_) => is_server_up
+    :change(_) | :move(_) => is_server_up
     :deliver(serial) if sensor.link.in_flight.get(serial) is some(:to_server(_)) => is_server_up
     :deliver(_) | :check_in => sensor.power is :awake
     :wake | :sleep | :crash => sensor.power is not :down
@@ -22,7 +22,7 @@ pub spec fn power_after(action: Action, before: Power) -> Power {
     :wake | :restart | :reset => :awake
     :sleep => :asleep
     :crash => :down
-    :change(_) | :check_in | :deliver(_) | :lose(_) => before
+    :change(_) | :move(_) | :check_in | :deliver(_) | :lose(_) => before
   }
 }
 
@@ -58,16 +58,33 @@ pub spec fn holds_last_report(was: Link, now: Link, action: Action, effect: Effe
   }
 }
 
-// Rule 5: an accepted change alters those settings alone, and nothing else alters any.
+// Rule 5: an accepted change alters the own settings that it names, and nothing else alters any. It
+// always makes one version, and nothing but a move makes another.
 pub spec fn keeps_changes(was: Link, now: Link, action: Action, effect: Effect) -> Bool {
   wanted = was.twin.desired
   wants = now.twin.desired
   if is_done(effect) and action is :change(change) {
     wants.version == wanted.version + 1
-      and settings.is_changed(wanted.settings.value, wants.settings.value, change)
+      and settings.is_changed(was.twin.own.value, now.twin.own.value, change)
+  } else if is_done(effect) and action is :move(_) {
+    only_inherits(was, now)
   } else {
-    identical(wants, wanted)
+    identical(wants, wanted) and identical(now.twin.own, was.twin.own)
   }
+}
+
+// All that a move or a group's change may do to a device: it wants one new version if its desired
+// settings came out different, and otherwise nothing at all happens to it.
+pub spec fn only_inherits(was: Link, now: Link) -> Bool {
+  if now.twin.desired.settings == was.twin.desired.settings { return identical(now, was) }
+  now.twin.desired.version == was.twin.desired.version + 1
+    and identical(now.twin.own, was.twin.own)
+    and identical(now.twin.reported, was.twin.reported)
+    and identical(now.device, was.device)
+    and identical(now.in_flight, was.in_flight)
+    and now.newest_run == was.newest_run
+    and now.reset_after == was.reset_after
+    and now.last_heard == was.last_heard
 }
 
 // Rule 6: a device that wakes, boots or checks in starts an exchange of at most five messages. Each
@@ -82,14 +99,14 @@ pub spec fn makes_progress(was: Link, now: Link, action: Action, effect: Effect)
       } else {
         now.is_in_sync()
       }
-    :change(_) | :sleep | :crash | :lose(_) => effect.sent is none
+    :change(_) | :move(_) | :sleep | :crash | :lose(_) => effect.sent is none
   }
 }
 
-// Rule 6: only a change or a reset takes a device out of sync. Besides those, only a restart or the
-// loss of its own message can set an exchange back.
+// Rule 6: only a new version or a reset takes a device out of sync. Besides those, only a restart
+// or the loss of its own message can set an exchange back.
 pub spec fn keeps_progress(was: Link, now: Link, action: Action, effect: Effect) -> Bool {
-  if action is :change(_) | :reset { return true }
+  if action is :reset or now.twin.desired.version > was.twin.desired.version { return true }
   if was.is_in_sync() and not now.is_in_sync() { return false }
   action is :restart or every serial: Serial {
     if was.hops_to_sync(serial) > 0 and not (action is :lose(lost) and lost == serial) {

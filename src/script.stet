@@ -129,5 +129,5 @@ fn Player.sync(edit self, id: SensorId) -> Text {
 
 fn Player.apply(edit self, id: SensorId, action: Action) -> (Effect, Text) {
   effect = @world.apply(id, action)
-  (effect, "{narration.event(@world.sensors[id], action, effect)}\n")
+  (effect, "{narration.event(@world, id, action, effect)}\n")
 }

@@ -1,10 +1,11 @@
 // The rules that the server follows. It keeps a Twin for each device, and must write the Twin to
 // disk before it sends a reply or confirms a change. So a crash has nothing to lose.
-import ./protocol { Config, Report, ToDevice, ToServer }
+import ./protocol { Config, Report, Settings, ToDevice, ToServer }
 import ./settings { Change }
 
 // All that the server knows about one device.
 pub type Twin {
+  pub readonly own: Frozen<Settings> = Frozen.of(Map()),  // What was set on the device by name.
   pub readonly desired: Config = Config.factory(),
   pub readonly reported: Report? = none,
   pub readonly epochs_issued: Int where it >= 0 = 0,
@@ -15,10 +16,19 @@ pub type Outcome = welcomed | recorded | nothing_new | stale
 
 pub fn Twin.new() -> Twin { Twin {} }
 
-// However many settings it names, a change makes one version.
-pub fn Twin.change(edit self, change: Change) {
-  wanted = change.applied_to(@desired.settings.value)
+// Changes the device's own settings, which always makes one version. `inherited` is its group's.
+pub fn Twin.change(edit self, change: Change, inherited: Frozen<Settings>) {
+  @own = change.applied_to(@own.value)
+  @desired = Config { version: @desired.version + 1, settings: settings.lay_over(@own, inherited) }
+}
+
+// The device has moved, or its group has changed. Updates cost battery, so this only makes a
+// version if the settings come out different. Returns whether it did.
+pub fn Twin.inherit(edit self, inherited: Frozen<Settings>) -> Bool {
+  wanted = settings.lay_over(@own, inherited)
+  if wanted == @desired.settings { return false }
   @desired = Config { version: @desired.version + 1, settings: wanted }
+  true
 }
 
 // Epochs come first, because a reset takes a device's version back to 0.

@@ -1,18 +1,35 @@
-import ./samples { clearing, config, report, setting }
+import ./samples { clearing, config, no_group, report, setting }
 
 fn twin_wanting(version: Int) -> Twin {
   var twin = Twin.new()
-  for rate in 1..=version { twin.change(setting("rate", "{rate}")) }
+  for rate in 1..=version { twin.change(setting("rate", "{rate}"), no_group()) }
   twin
 }
 
 test "each change makes a new version, and leaves the other settings alone" {
   var twin = twin_wanting(2)
-  twin.change(setting("mode", "eco"))
+  twin.change(setting("mode", "eco"), no_group())
   expect twin.desired.settings.value == Map.of_pairs([("rate", "2"), ("mode", "eco")])
-  twin.change(clearing("rate"))
+  twin.change(clearing("rate"), no_group())
   expect twin.desired.settings.value == Map.of_pairs([("mode", "eco")])
   expect twin.desired.version == 4
+}
+
+test "own settings hide the group's, even equal ones, until they're cleared" {
+  var twin = Twin.new()
+  twin.change(setting("rate", "1"), config(1).settings)
+  expect not twin.inherit(config(2).settings)
+  expect twin.desired == config(1)
+  twin.change(clearing("rate"), config(2).settings)
+  expect twin.desired == config(2) and twin.own.is_empty()
+}
+
+test "inheriting makes a version only if the settings differ, in more than their order" {
+  var twin = Twin.new()
+  expect twin.inherit(Frozen.of(Map.of_pairs([("low", "2"), ("high", "8")])))
+  expect not twin.inherit(Frozen.of(Map.of_pairs([("high", "8"), ("low", "2")])))
+  expect twin.inherit(no_group())
+  expect twin.desired == Config { version: 2, settings: no_group() }
 }
 
 test "every hello gets a new epoch, and none disturbs the report" {

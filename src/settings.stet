@@ -1,4 +1,4 @@
-// What an operator's change does to some settings.
+// How settings are changed, and how a device's own are combined with its group's.
 import ./protocol { Settings }
 
 // One change, with its settings in the order that they were typed. It can't name one twice.
@@ -16,6 +16,15 @@ pub fn Change.applied_to(self, before: Settings) -> Frozen<Settings> {
   Frozen.of(after)
 }
 
+pub fn lay_over(own: Frozen<Settings>, inherited: Frozen<Settings>) -> Frozen<Settings> {
+  claim is_laid_over(own.value, inherited.value, result.value)
+
+  // Usually one is empty, and then the other can be shared.
+  if inherited.is_empty() { return own }
+  if own.is_empty() { return inherited }
+  Change.set(own.value).applied_to(inherited.value)
+}
+
 // Rule 5: a change alters every setting that it names, and no other.
 pub spec fn is_changed(before: Settings, after: Settings, change: Change) -> Bool {
   every name: Text {
@@ -24,5 +33,12 @@ pub spec fn is_changed(before: Settings, after: Settings, change: Change) -> Boo
       :clear(names) if names.has(name) => not after.has(name)
       else => after.get(name) == before.get(name)
     }
+  }
+}
+
+// Rule 8: a setting is the device's own if it has one, and otherwise its group's.
+pub spec fn is_laid_over(own: Settings, inherited: Settings, desired: Settings) -> Bool {
+  every name: Text {
+    desired.get(name) == if own.has(name) { own.get(name) } else { inherited.get(name) }
   }
 }

@@ -286,7 +286,7 @@ fn Simulation.act(edit self, id: SensorId, action: Action) -> Effect {
 
   effect = @world.apply(id, action)
   @tally.count(action, effect)
-  if @is_traced { @note(narration.event(@world.sensors[id], action, effect)) }
+  if @is_traced { @note(narration.event(@world, id, action, effect)) }
   if effect.sent is some(serial) { @send(id, serial) }
   effect
 }

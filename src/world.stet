@@ -3,19 +3,29 @@
 import random
 import ./device { Device }
 import ./link { Link, Serial }
-import ./protocol { Nonce }
+import ./protocol { Nonce, Settings }
 import ./rules
 import ./settings { Change }
 
 // A position in `World.sensors`.
 pub type SensorId = Int
 
+// A position in `World.groups`.
+pub type GroupId = Int
+
 pub type Power = awake | asleep | down
-pub data Sensor { name: Text, power: Power, link: Link }
+pub data Sensor { name: Text, power: Power, link: Link, group: GroupId? = none }
+
+// The members are listed here too, so that a group's change needn't look at any other device.
+pub data Group { name: Text, settings: Frozen<Settings>, members: Set<SensorId> = Set() }
+
+// Devices are listed in the order that they were added.
+pub fn Group.members_in_order(self) -> List<SensorId> { @members.keys().sorted() }
 
 // Something that happens to one device, or to its settings or messages.
 pub type Action =
   | change(Change)
+  | move(GroupId?)  // The operator assigns it to a group, or with none unassigns it.
   | wake
   | check_in
   | sleep
@@ -29,12 +39,14 @@ pub type Action =
 pub type Obstacle = server_down | device_asleep | device_down
 
 pub type Outcome = done | handled(link.Outcome) | blocked(Obstacle)
-pub data Effect { outcome: Outcome = :done, sent: Serial? = none }
+pub data Effect { outcome: Outcome = :done, sent: Serial? = none, is_new_version: Bool = false }
 
 pub type World {
   pub readonly sensors: List<Sensor> = [],
+  pub readonly groups: List<Group> = [],
 
-  // The server saves each Twin before it acts on it, so being down is all that a crash does.
+  // The server saves all that a step alters in one write, before it acts on it. So being down is
+  // all that a crash does.
   pub is_server_up: Bool = true,
   nonces: random.Rng,
 }
@@ -48,6 +60,12 @@ pub fn World.add_sensor(edit self, name: Str) -> SensorId {
 
   @sensors.push(Sensor { name, power: :asleep, link: Link.new(@nonces.next()) })
   @sensors.size - 1
+}
+
+// The group starts with no members or settings.
+pub fn World.add_group(edit self, name: Str) -> GroupId {
+  @groups.push(Group { name, settings: Frozen.of(Map()) })
+  @groups.size - 1
 }
 
 pub fn World.apply(edit self, id: SensorId, action: Action) -> Effect {
@@ -94,7 +112,16 @@ pub fn World.apply(edit self, id: SensorId, action: Action) -> Effect {
 
   edit sensor = @sensors[id]
   match action {
-    :change(change) => sensor.link.change(change)
+    :change(change) => {
+      sensor.link.change(change, settings_of(@groups, sensor.group))
+      return Effect { is_new_version: true }
+    }
+    :move(group) => {
+      if sensor.group is some(left) { _ = @groups[left].members.swap_remove(id) }
+      if group is some(joined) { _ = @groups[joined].members.add(id) }
+      sensor.group = group
+      return Effect { is_new_version: sensor.link.inherit(settings_of(@groups, group)) }
+    }
     :wake | :check_in => return sensor.wake()
     :sleep => sensor.power = :asleep
     :crash => sensor.power = :down
@@ -114,6 +141,10 @@ pub fn World.apply(edit self, id: SensorId, action: Action) -> Effect {
   }
 
   Effect {}
+}
+
+fn settings_of(groups: [Group], group: GroupId?) -> Frozen<Settings> {
+  if group is some(id) { groups[id].settings } else { Frozen.of(Map()) }
 }
 
 // For claims: what the generator would give, without drawing it.
@@ -136,7 +167,7 @@ fn World.obstacle(self, sensor: Sensor, action: Action) -> Obstacle? {
   }
 
   match action {
-    :change(_) => at_server
+    :change(_) | :move(_) => at_server
     :deliver(serial) => if sensor.link.in_flight[serial] is :to_server(_) {
       at_server
     } else {

@@ -51,3 +51,16 @@ test "one device's change and reset leave another alone" {
   _ = world.apply(attic, :reset)
   expect world.sensors[0].link.twin == porch.twin and world.sensors[0].link.device == porch.device
 }
+
+test "a move takes a device out of its last group, unless the server is down" {
+  var world = world_with_welcome()
+  (cold, warm) = (world.add_group("cold"), world.add_group("warm"))
+  attic = world.add_sensor("attic")
+  for id in [attic, 0, 0] { expect world.apply(id, :move(cold)) == Effect {} }
+  expect world.groups[cold].members_in_order() == [0, attic]
+  _ = world.apply(0, :move(warm))
+  _ = world.apply(attic, :move(none))
+  world.is_server_up = false
+  expect world.apply(0, :move(each(cold, none))).outcome == :blocked(:server_down)
+  expect world.groups[cold].members.is_empty() and world.groups[warm].members_in_order() == [0]
+}
