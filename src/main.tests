@@ -73,6 +73,37 @@ test "a line with several settings makes one version, and repeats them as typed"
   })
 }
 
+test "a group's change lists its members in the order that they were added" with scenarios {
+  input = """
+    device a
+    device b
+    group cold
+    set b low 1
+    assign b cold
+    assign a cold
+    set cold low 2
+    unassign a
+    crash server
+    clear cold low
+
+    """
+  expected = """
+    b: operator sets low=1: wants v1 [low=1]
+    b: operator assigns it to cold: still wants v1 [low=1]
+    a: operator assigns it to cold: still wants v0 []
+    cold: operator sets low=2: has [low=2]
+    a: wants v1 [low=2]
+    b: still wants v1 [low=1]
+    a: operator unassigns it: wants v2 []
+    server: crashes
+    cold: operator clears low: fails, the server is down
+
+    """
+  with_tool(() => {
+    expect run_command("play", input: input) == CommandResult { stdout: expected }
+  })
+}
+
 test "each line of a script acts on the device that it names" with scenarios {
   input = """
     device a
@@ -108,14 +139,30 @@ test "a mistake in a script stops it, and names the line" with scenarios {
     ("clear a low high low", :named_twice),
     ("wake b", :unknown_device),
     ("reset server", :unknown_device),
+    ("unassign b", :unknown_device),
+    ("assign b cold", :unknown_device),
+    ("assign a warm", :unknown_group),
+    ("assign a", :unknown_command),
+    ("set b rate 1", :unknown_name),
+    ("clear server rate", :unknown_name),
+    ("set cold low 1 low 2", :named_twice),
+    ("assign cold cold", :not_a_device),
+    ("unassign cold", :not_a_device),
+    ("sync cold", :not_a_device),
+    ("deliver cold 1", :not_a_device),
+    ("assign a a", :not_a_group),
+    ("device cold", :name_taken),
+    ("group a", :name_taken),
+    ("group cold", :name_taken),
+    ("group server", :name_taken),
     ("device a", :name_taken),
     ("device server", :name_taken),
     ("deliver a 1", :unknown_message),
     ("deliver a first", :unknown_message),
   )
   with_tool(() => {
-    expect run_command("play", input: "device a\n\n{line}\nshow\n")
-      == CommandResult { exit_code: 2, stderr: "reconcile: line 3: {problem.message}\n" }
+    expect run_command("play", input: "device a\ngroup cold\n\n{line}\nshow\n")
+      == CommandResult { exit_code: 2, stderr: "reconcile: line 4: {problem.message}\n" }
   })
 }
 

@@ -2,9 +2,9 @@
 import printf
 import unicode
 import ./link { Link, Message, Serial }
-import ./protocol { Config, Report }
+import ./protocol { Config, Report, Settings }
 import ./settings { Change }
-import ./world { Action, Effect, Obstacle, Outcome, Sensor, SensorId, World }
+import ./world { Action, Effect, GroupEffect, GroupId, Obstacle, Outcome, Sensor, SensorId, World }
 
 // Describes an action that has just been applied to this sensor.
 pub fn event(world: World, id: SensorId, action: Action, effect: Effect) -> Text {
@@ -20,6 +20,25 @@ pub fn event(world: World, id: SensorId, action: Action, effect: Effect) -> Text
 
   if effect.sent is some(serial) { line.add("; sends {numbered_message(sensor.link, serial)}") }
   printf.replace_control_chars(line)
+}
+
+// Describes a change that has just been tried on this group, in a line for it and for each member.
+pub fn group_event(world: World, id: GroupId, change: Change, effect: GroupEffect) -> List<Text> {
+  group = world.groups[id]
+  attempt = "{group.name}: {change_text(change)}"
+  var lines = List<Text>()
+  match effect {
+    :refused => lines.push("{attempt}: fails, {obstacle_text(:server_down)}")
+    :accepted(renewed) => {
+      lines.push("{attempt}: has {settings_text(group.settings.value)}")
+      for member in group.members_in_order() {
+        sensor = world.sensors[member]
+        lines.push("{sensor.name}: {wants_text(sensor, renewed.has(member))}")
+      }
+    }
+  }
+
+  lines.map(line => printf.replace_control_chars(line))
 }
 
 // Describes a crash or a restart that has just happened.
@@ -113,6 +132,10 @@ fn message_text(message: Message) -> Text {
 fn report_text(report: Report) -> Text { "epoch {report.epoch}, v{report.config.version}" }
 
 fn config_text(config: Config) -> Text {
-  pairs = config.settings.keys().sorted().map(name => "{name}={config.settings[name]}")
-  "v{config.version} [{pairs.join(" ")}]"
+  "v{config.version} {settings_text(config.settings.value)}"
+}
+
+fn settings_text(values: Settings) -> Text {
+  pairs = values.keys().sorted().map(name => "{name}={values[name]}")
+  "[{pairs.join(" ")}]"
 }

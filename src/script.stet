@@ -5,18 +5,25 @@ import ./link { Serial }
 import ./narration
 import ./protocol { Settings }
 import ./settings { Change }
-import ./world { Action, Effect, SensorId, World }
+import ./world { Action, Effect, GroupId, SensorId, World }
 
 pub table Problem | message: LogLine {
   not_utf8        | "the line isn't UTF-8"
   unknown_command | "unknown command, or the wrong number of words"
   unknown_device  | "no such device; add it with `device NAME`"
+  unknown_group   | "no such group; add it with `group NAME`"
+  unknown_name    | "no such device or group; add it with `device NAME` or `group NAME`"
+  not_a_device    | "that's a group, and this needs a device"
+  not_a_group     | "that's a device, and this needs a group"
   name_taken      | "that name is taken"
   unknown_message | "no such message has been sent for that device"
   named_twice     | "a setting is named twice"
 }
 
-pub type Player { world: World, ids: Map<Text, SensorId> = Map() }
+// What a name stands for.
+type Target = device(SensorId) | group(GroupId)
+
+pub type Player { world: World, targets: Map<Text, Target> = Map() }
 
 // The seed only chooses the nonces.
 pub fn Player.new() -> Player { Player { world: World.new(random.new(0)) } }
@@ -29,12 +36,19 @@ pub fn Player.play(edit self, line: [u8]) -> Text uses nothing {
   words = text.words().list()
   match words {
     ["device", name] => {
-      if name == "server" or @ids.has(name) { fail Problem.name_taken }
-      @ids[name] = @world.add_sensor(name)
+      if @is_taken(name) { fail Problem.name_taken }
+      @targets[name] = :device(@world.add_sensor(name))
       ""
     }
-    ["set", name, _, _, ..] => @act(name, :change(parse_set(words[2..])))
-    ["clear", name, _, ..] => @act(name, :change(parse_clear(words[2..])))
+    ["group", name] => {
+      if @is_taken(name) { fail Problem.name_taken }
+      @targets[name] = :group(@world.add_group(name))
+      ""
+    }
+    ["set", name, _, _, ..] => @change(name, parse_set(words[2..]))
+    ["clear", name, _, ..] => @change(name, parse_clear(words[2..]))
+    ["assign", name, group] => @act(name, :move(@group_id(group)))
+    ["unassign", name] => @act(name, :move(none))
     ["crash", "server"] => @switch_server(false)
     ["restart", "server"] => @switch_server(true)
     ["wake", name] => @act(name, :wake)
@@ -70,7 +84,19 @@ fn parse_clear(words: [Str]) -> Change {
   :clear(names)
 }
 
-fn Player.id(self, name: Str) -> SensorId { @ids.get(name) else fail Problem.unknown_device }
+fn Player.is_taken(self, name: Str) -> Bool { name == "server" or @targets.has(name) }
+
+fn Player.id(self, name: Str) -> SensorId {
+  target = @targets.get(name) else fail Problem.unknown_device
+  :device(id) = target else fail Problem.not_a_device
+  id
+}
+
+fn Player.group_id(self, name: Str) -> GroupId {
+  target = @targets.get(name) else fail Problem.unknown_group
+  :group(id) = target else fail Problem.not_a_group
+  id
+}
 
 fn Player.serial(self, name: Str, number: Str) -> Serial {
   id = @id(name)
@@ -82,6 +108,17 @@ fn Player.serial(self, name: Str, number: Str) -> Serial {
 fn Player.switch_server(edit self, is_up: Bool) -> Text {
   @world.is_server_up = is_up
   "{narration.server_event(@world)}\n"
+}
+
+fn Player.change(edit self, name: Str, change: Change) -> Text {
+  target = @targets.get(name) else fail Problem.unknown_name
+  match target {
+    :device(id) => @apply(id, :change(change)).1
+    :group(id) => {
+      effect = @world.change_group(id, change)
+      "{narration.group_event(@world, id, change, effect).join("\n")}\n"
+    }
+  }
 }
 
 fn Player.act(edit self, name: Str, action: Action) -> Text {

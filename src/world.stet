@@ -1,5 +1,5 @@
 // A server and its devices, any of which may be off. Scripts and random runs both drive this, and
-// can only change a Link through `apply`, so its claims hold for all that they do.
+// can only change a Link through `apply` and `change_group`, so their claims hold for all they do.
 import random
 import ./device { Device }
 import ./link { Link, Serial }
@@ -40,6 +40,9 @@ pub type Obstacle = server_down | device_asleep | device_down
 
 pub type Outcome = done | handled(link.Outcome) | blocked(Obstacle)
 pub data Effect { outcome: Outcome = :done, sent: Serial? = none, is_new_version: Bool = false }
+
+// An accepted change to a group names the members that it made a new version for.
+pub type GroupEffect = accepted(Set<SensorId>) | refused
 
 pub type World {
   pub readonly sensors: List<Sensor> = [],
@@ -141,6 +144,21 @@ pub fn World.apply(edit self, id: SensorId, action: Action) -> Effect {
   }
 
   Effect {}
+}
+
+pub fn World.change_group(edit self, id: GroupId, change: Change) -> GroupEffect {
+  require 0 <= id < @groups.size
+
+  if not @is_server_up { return :refused }
+
+  edit group = @groups[id]
+  group.settings = change.applied_to(group.settings.value)
+  var renewed = Set<SensorId>()
+  for member in group.members {
+    if @sensors[member].link.inherit(group.settings) { renewed.add(member) }
+  }
+
+  :accepted(renewed)
 }
 
 fn settings_of(groups: [Group], group: GroupId?) -> Frozen<Settings> {

@@ -1,4 +1,5 @@
-import ./samples { setting }
+import ./protocol { Config }
+import ./samples { config, setting }
 
 // Device 0 is awake, and message 2 is its welcome.
 fn world_with_welcome() -> World {
@@ -63,4 +64,19 @@ test "a move takes a device out of its last group, unless the server is down" {
   world.is_server_up = false
   expect world.apply(0, :move(each(cold, none))).outcome == :blocked(:server_down)
   expect world.groups[cold].members.is_empty() and world.groups[warm].members_in_order() == [0]
+}
+
+test "a group's change reaches its members and nobody else, or is refused whole" {
+  var world = world_with_welcome()
+  cold = world.add_group("cold")
+  (attic, shed) = (world.add_sensor("attic"), world.add_sensor("shed"))
+  for id in [0, attic] { _ = world.apply(id, :move(cold)) }
+  _ = world.apply(attic, :change(setting("rate", "9")))
+  expect world.change_group(cold, setting("rate", "1")) == :accepted(Set.of([0]))
+
+  world.is_server_up = false
+  expect world.change_group(cold, setting("rate", "2")) == :refused
+  expect world.groups[cold].settings.get("rate") == "1"
+  wanted = [0, attic, shed].map(id => world.sensors[id].link.twin.desired)
+  expect wanted == [config(1), Config { ..config(9), version: 1 }, config(0)]
 }
