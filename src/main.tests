@@ -1,15 +1,17 @@
 // These tests run the real main on a simulated machine.
 import server/scenarios { CommandResult, run_command }
 
-const reset_script: [u8] = embed "../scenarios/reset.txt"
-const reset_output: [u8] = embed "../scenarios/reset.out"
+const scenario_files = embed "../scenarios/"
 
 fn with_tool(scene: fn()) { scenarios.run(main, autostart: false, scene) }
 
-test "the sample scenario prints what its .out file says" with scenarios {
+test "each sample scenario prints what its .out file says" with scenarios {
+  name =
+    each("reset", "group-waiting", "group-own", "group-moves", "group-server-down", "group-reset")
   with_tool(() => {
-    scenarios.write_file("reset.txt", reset_script)
-    expect run_command("play reset.txt") == CommandResult { stdout: reset_output.utf8_lossy() }
+    for (file, contents) in scenario_files { scenarios.write_file("./{file}", contents) }
+    expected = scenarios.read_file("./{name}.out") else panic("each script has its output")
+    expect run_command("play {name}.txt") == CommandResult { stdout: expected }
   })
 }
 
@@ -151,6 +153,8 @@ test "a mistake in a script stops it, and names the line" with scenarios {
     ("sync cold", :not_a_device),
     ("deliver cold 1", :not_a_device),
     ("assign a a", :not_a_group),
+    ("show a", :not_a_group),
+    ("show server", :unknown_group),
     ("device cold", :name_taken),
     ("group a", :name_taken),
     ("group cold", :name_taken),
@@ -163,6 +167,31 @@ test "a mistake in a script stops it, and names the line" with scenarios {
   with_tool(() => {
     expect run_command("play", input: "device a\ngroup cold\n\n{line}\nshow\n")
       == CommandResult { exit_code: 2, stderr: "reconcile: line 4: {problem.message}\n" }
+  })
+}
+
+test "a bad line about a group stops a script, after what the earlier lines printed"
+    with scenarios {
+  with_tool(() => {
+    start = "device a\ngroup cold\n"
+    twice = "assign a cold\nshow cold\nset a low 1 high 5\nset cold low 2 high 8 low 3\n"
+    expect run_command("play", input: "{start}{twice}") == CommandResult {
+      exit_code: 2,
+      stdout: """
+        a: operator assigns it to cold: still wants v0 []
+        cold: has [], confirmed by 0 of 1
+        a: awaits v0 [], own []
+        a: operator sets low=1 high=5: wants v1 [high=5 low=1]
+
+        """,
+      stderr: "reconcile: line 6: a setting is named twice\n",
+    }
+
+    expect run_command("play", input: "{start}set cold low 2\nwake cold\n") == CommandResult {
+      exit_code: 2,
+      stdout: "cold: operator sets low=2: has [low=2]\n",
+      stderr: "reconcile: line 4: that's a group, and this needs a device\n",
+    }
   })
 }
 
@@ -180,6 +209,16 @@ test "a script's control characters never reach the terminal" with scenarios {
   with_tool(() => {
     expect run_command("play", input: "device a\u{1b}[2K\nset a\u{1b}[2K x\u{7} \u{202e}1\n").stdout
       == "a\u{fffd}[2K: operator sets x\u{fffd}=\u{fffd}1: wants v1 [x\u{fffd}=\u{fffd}1]\n"
+  })
+}
+
+test "nor do control characters in any line about a group" with scenarios {
+  input = "device a~\ngroup g~\nassign a~ g~\nset g~ x~ 1~\nshow g~\ncrash server\nclear g~ x~\n"
+  with_tool(() => {
+    plain = run_command("play", input: input).stdout
+    expect plain.lines().size == 7
+    expect run_command("play", input: input.replace("~", "\u{1b}")).stdout
+      == plain.replace("~", "\u{fffd}")
   })
 }
 

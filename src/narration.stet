@@ -71,6 +71,23 @@ pub fn status(world: World) -> Text {
   unicode.format_table(rows, [])
 }
 
+// A line for the group, and one for each member. Every line ends with a newline.
+pub fn group_status(world: World, id: GroupId) -> Text {
+  group = world.groups[id]
+  members = group.members_in_order()
+  confirmed = members.count(member => world.sensors[member].link.twin.is_confirmed())
+  heading = "{group.name}: has {settings_text(group.settings.value)}, "
+    + "confirmed by {confirmed} of {members.size}"
+  lines = [heading] + members.map(member => member_text(world.sensors[member]))
+  lines.map(line => "{printf.replace_control_chars(line)}\n").join("")
+}
+
+fn member_text(sensor: Sensor) -> Text {
+  twin = sensor.link.twin
+  state = if twin.is_confirmed() { "confirmed" } else { "awaits" }
+  "{sensor.name}: {state} {config_text(twin.desired)}, own {settings_text(twin.own.value)}"
+}
+
 fn action_text(world: World, pair: Link, action: Action) -> Text {
   match action {
     :change(change) => change_text(change)

@@ -59,6 +59,7 @@ pub fn Player.play(edit self, line: [u8]) -> Text uses nothing {
     ["deliver", name, number] => @act(name, :deliver(@serial(name, number)))
     ["sync", name] => @sync(@id(name))
     ["show"] => narration.status(@world)
+    ["show", group] => narration.group_status(@world, @group_id(group))
     else => fail Problem.unknown_command
   }
 }

@@ -31,6 +31,9 @@ pub fn Twin.inherit(edit self, inherited: Frozen<Settings>) -> Bool {
   true
 }
 
+// Whether the server holds a report of the desired version. The device may have been reset since.
+pub fn Twin.is_confirmed(self) -> Bool { @reported?.config.version == @desired.version }
+
 // Epochs come first, because a reset takes a device's version back to 0.
 fn is_before(a: Report, b: Report) -> Bool {
   a.epoch < b.epoch or (a.epoch == b.epoch and a.config.version < b.config.version)
