@@ -4,7 +4,7 @@ import io
 import ./narration
 import ./network { Faults, Percent, Span }
 import ./script
-import ./simulation { DeviceCount, PerHour, Plan, RunLength }
+import ./simulation { DeviceCount, GroupCount, PerHour, Plan, RunLength }
 
 // Rule 7: nothing draws on the real time or on real randomness, not even for a seed.
 claim never uses Clock
@@ -18,12 +18,14 @@ type Command =
 data RunOptions {
   seed: Int = 1,              // the same seed and options give the same run
   devices: DeviceCount = 3,   // how many devices there are
+  groups: GroupCount = 0,     // how many groups the devices are dealt among
   duration: RunLength = 24h,  // simulated time until the network settles
   loss: Percent = 20,         // percent of messages that are lost
   repeat: Percent = 20,       // percent of the rest that arrive two to four times
   delay: Percent = 20,        // percent of copies that are held up
   max_delay: Span = 30m,      // the longest that one is held up
-  changes: PerHour = 6,       // operator's changes an hour, for each device
+  changes: PerHour = 6,       // operator's changes an hour, for each device and each group
+  moves: PerHour = 1,         // moves an hour for each device, if there are groups
   crashes: PerHour = 1,       // crashes an hour, for each device and the server
   resets: PerHour = 1,        // factory resets an hour, for each device
   trace: Bool,                // print every event
@@ -36,9 +38,11 @@ fn RunOptions.plan(self) -> Plan {
   Plan {
     seed: @seed,
     devices: @devices,
+    groups: @groups,
     duration: @duration,
     faults: Faults { loss: @loss, repeat: @repeat, delay: @delay, max_delay: @max_delay },
     changes: @changes,
+    moves: @moves,
     crashes: @crashes,
     resets: @resets,
   }
@@ -57,7 +61,8 @@ fn run(options: RunOptions) -> u8 {
     (code, last_line) = verdict(ending.catch_up_time)
     exit_code = code
     if options.trace { print("\n") }
-    print("{ending.tally.summary()}\n{narration.status(ending.world)}\n{last_line}\n")
+    summary = ending.tally.summary(has_groups: options.groups > 0)
+    print("{summary}\n{narration.status(ending.world)}\n{last_line}\n")
   }) catch e {
     return io.report(2, "reconcile: {e}")
   }

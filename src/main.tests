@@ -259,14 +259,62 @@ test "each option reaches the run, and --trace only adds lines" with scenarios {
   })
 }
 
+test "--groups and --moves reach the run, and add their rows" with scenarios {
+  plan = Plan { ..RunOptions { trace: false }.plan(), duration: 1h, groups: 2, moves: 9 }
+  summary = simulation.run(plan, false, _ => {}).tally.summary(has_groups: true)
+  with_tool(() => {
+    expect run_command("run --duration 1h --groups 2 --moves 9").stdout.starts_with(summary)
+  })
+}
+
+test "without groups, a seed prints the run that it did before there were any" with scenarios {
+  expected = """
+    messages sent                              543
+      lost                                     100
+      extra copies                             149
+      copies delayed                           113
+      copies that found a node down              0
+    changes accepted                            40
+    changes refused while the server was down    0
+    server crashes                               2
+    device crashes                               6
+    factory resets                               8
+    updates applied                             38
+    messages for a past self, ignored            9
+    stale reports, ignored                      59
+
+    device   power  in sync  desired  reported      running
+    sensor1  awake  yes      v11      epoch 9, v11  v11 [gain=17]
+    sensor2  awake  yes      v15      epoch 9, v15  v15 [gain=40 rate=29 threshold=87]
+    sensor3  awake  yes      v14      epoch 6, v14  v14 [rate=37]
+
+    Every device was in sync 800ms after the network settled, and stayed so.
+
+    """
+  with_tool(() => {
+    expect run_command("run --seed 3 --duration 2h --groups 0 --moves 50")
+      == CommandResult { stdout: expected }
+  })
+}
+
 test "a run with no options has three devices and a day of every kind of trouble" {
   faults = Faults { loss: 20, repeat: 20, delay: 20, max_delay: 30m }
-  expect RunOptions { trace: false }.plan()
+  plan = RunOptions { trace: false }.plan()
+  expect plan
     == Plan { seed: 1, devices: 3, duration: 24h, faults, changes: 6, crashes: 1, resets: 1 }
+  expect plan.groups == 0 and plan.moves == 1
 }
 
 test "an option that's out of range is refused" with scenarios {
-  option = each("--loss 101", "--devices 0", "--duration -1s", "--resets 3600001", "--changes -1")
+  option = each(
+    "--loss 101",
+    "--devices 0",
+    "--duration -1s",
+    "--resets 3600001",
+    "--changes -1",
+    "--groups -1",
+    "--moves 3600001",
+  )
   with_tool(() => {
     result = run_command("run {option}")
     expect result.exit_code == 2 and result.stdout == ""

@@ -9,7 +9,7 @@ import ./network { Faults }
 import ./rules
 import ./settings { Change }
 import ./tally { Tally }
-import ./world { Action, Effect, SensorId, World }
+import ./world { Action, Effect, GroupId, SensorId, World }
 
 part settling
 
@@ -24,6 +24,7 @@ pub const grace = awake_time
 // Events are timed in whole milliseconds, so they can't come more often than this.
 pub type PerHour = Int where 0 <= it <= 3_600_000
 pub type DeviceCount = Int where it >= 1
+pub type GroupCount = Int where it >= 0
 
 // The clock stops after some 36,000 years, and catching up has to fit in before that.
 pub type RunLength = Duration where 0s <= it <= 320_000_000h, "has to be from 0s to 320000000h"
@@ -31,9 +32,11 @@ pub type RunLength = Duration where 0s <= it <= 320_000_000h, "has to be from 0s
 pub data Plan {
   seed: Int,
   devices: DeviceCount,
+  groups: GroupCount = 0,
   duration: RunLength,
   faults: Faults,
-  changes: PerHour,  // The rates are for each node.
+  changes: PerHour,  // The rates are for each node or group.
+  moves: PerHour = 1,
   crashes: PerHour,
   resets: PerHour,
 }
@@ -48,7 +51,13 @@ pub data Ending {
 }
 
 // These happen again and again, at random.
-type Trouble = change(SensorId) | crash(SensorId) | reset(SensorId) | crash_server
+type Trouble =
+  | change(SensorId)
+  | change_group(GroupId)
+  | move(SensorId)
+  | crash(SensorId)
+  | reset(SensorId)
+  | crash_server
 
 type Event =
   | trouble(Trouble)
@@ -118,6 +127,11 @@ fn Simulation.new(plan: Plan, is_traced: Bool) -> Simulation {
 
   simulation.agenda.schedule(plan.duration, :settle)
   simulation.plan_trouble(:crash_server, is_first: true)
+  for id in 0..plan.groups {
+    group = simulation.world.add_group("group{id + 1}")
+    simulation.plan_trouble(:change_group(group), is_first: true)
+  }
+
   for id in 0..plan.devices {
     invariant simulation.keeps_timetable() and simulation.agenda.has(plan.duration, :settle)
 
@@ -134,6 +148,11 @@ fn Simulation.add_sensor(edit self, name: Str) {
   @plan_trouble(:change(id), is_first: true)
   @plan_trouble(:crash(id), is_first: true)
   @plan_trouble(:reset(id), is_first: true)
+  if @plan.groups > 0 {
+    // This is where it starts, so it isn't traced or counted as a move.
+    _ = @world.apply(id, :move(id % @plan.groups))
+    @plan_trouble(:move(id), is_first: true)
+  }
 }
 
 fn Simulation.handle(edit self, event: Event) {
@@ -160,7 +179,8 @@ fn Simulation.handle(edit self, event: Event) {
 
 fn Simulation.plan_trouble(edit self, trouble: Trouble, is_first: Bool = false) {
   rate = match trouble {
-    :change(_) => @plan.changes
+    :change(_) | :change_group(_) => @plan.changes
+    :move(_) => @plan.moves
     :crash(_) | :crash_server => @plan.crashes
     :reset(_) => @plan.resets
   }
@@ -185,6 +205,8 @@ fn random_gap(edit rng: Rng, rate: PerHour) -> Duration {
 fn Simulation.cause(edit self, trouble: Trouble) {
   match trouble {
     :change(id) => _ = @act(id, :change(random_change(edit @rng)))
+    :change_group(id) => @change_group(id, random_group_change(edit @rng))
+    :move(id) => _ = @act(id, :move(random_group(edit @rng, @plan.groups)))
     :reset(id) => @rouse(id, :reset)
     :crash(id) => if @world.sensors[id].power is not :down {
       _ = @act(id, :crash)
@@ -202,6 +224,29 @@ fn random_change(edit rng: Rng) -> Change {
   name = names[rng.below(names.size)]
   if network.happens(edit rng, 10) { return :clear(Set.of([name])) }
   :set(Map.of_pairs([(name, "{rng.between(1, 99)}")]))
+}
+
+// A device soon has its own value for most of its three settings, so groups have two more.
+fn random_group_change(edit rng: Rng) -> Change {
+  choices: List<Text> = ["gain", "rate", "threshold", "low", "high"]
+  count = rng.between(1, 3)
+  names = rng.sample(choices, count)
+  if network.happens(edit rng, 10) { return :clear(Set.of(names)) }
+  :set(Map.of(names, name => (name, "{rng.between(1, 99)}")))
+}
+
+// No group is as likely as any one of them.
+fn random_group(edit rng: Rng, groups: GroupCount) -> GroupId? {
+  drawn = rng.between(0, groups)
+  if drawn < groups { drawn } else { none }
+}
+
+fn Simulation.change_group(edit self, id: GroupId, change: Change) {
+  effect = @world.change_group(id, change)
+  @tally.count_group_change(effect)
+  if @is_traced {
+    for line in narration.group_event(@world, id, change, effect) { @note(line) }
+  }
 }
 
 fn Simulation.switch_server(edit self, is_up: Bool) {

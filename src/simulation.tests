@@ -316,3 +316,65 @@ test "a run that's accepted has time to catch up before the clock runs out" {
   plan = Plan { ..calm_plan(duration), devices: 20 }
   expect run_asleep(plan).catch_up_time is some(time) and 1s < time <= 2.5s
 }
+
+test "the sensors start dealt among the groups in turn, and that isn't a move" {
+  (groups, dealt): (GroupCount, List<List<Int>>) =
+    each((1, [[0, 1, 2]]), (2, [[0, 2], [1]]), (4, [[0], [1], [2], []]))
+  (ending, lines) = traced(Plan { ..calm_plan(1h), devices: 3, groups, moves: 0 })
+  expect ending.world.groups.map(group => group.members_in_order()) == dealt
+  expect ending.world.groups[groups - 1].name == "group{groups}"
+  expect ending.tally.moves == 0 and not lines.contains("operator")
+}
+
+test "each group is changed, and each device moved, that many times an hour" {
+  (changes, moves) = each((3, 0), (0, 2), (2, 5))
+  counts = tally_of(Plan { ..calm_plan(200h), devices: 2, groups: 3, changes, moves })
+  expect is_within_a_tenth(counts.changes, 400 * changes)
+  expect is_within_a_tenth(counts.group_changes, 600 * changes)
+  expect is_within_a_tenth(counts.moves, 400 * moves)
+}
+
+test "a run with groups makes every kind of change and move, and its tally agrees with its trace" {
+  plan = Plan { ..rough_plan(1), duration: 3h, groups: 2, moves: 20 }
+  lines = trace_lines(plan)
+  asked = lines.filter(line => line.text.starts_with("operator"))
+  accepted = asked.filter(line => not line.text.ends_with("fails, the server is down"))
+  counts = tally_of(plan)
+  expect counts.group_changes == accepted.count(line => line.node.starts_with("group"))
+  expect counts.moves == accepted.count(line => line.text.contains("assigns it"))
+  expect counts.changes + counts.group_changes + counts.moves == accepted.size
+  expect counts.refused_changes == asked.size - accepted.size
+
+  for start in ["wants", "still wants", "operator unassigns it", "operator assigns it to group2"] {
+    expect lines.any(line => line.node == "sensor1" and line.text.starts_with(start))
+  }
+
+  changes = asked.filter(line => line.node == "group2").map(line => line.text.cut(':').0)
+  expect changes.any(text => text.starts_with("operator clears"))
+  for count in 1..=3 { expect changes.any(text => text.count("=") == count) }
+}
+
+test "every run with groups ends in sync, having made no version that its trace doesn't show" (
+  seed: Int,
+  chances: (Percent, Percent, Percent),
+  rates: (Rate, Rate, Rate, Rate),
+) {
+  (loss, repeat, delay) = chances
+  (changes, moves, crashes, resets) = rates
+  faults = Faults { loss, repeat, delay, max_delay: 5m }
+  (ending, lines) = traced(Plan {
+    seed,
+    devices: 3,
+    groups: 2,
+    duration: 5m,
+    faults,
+    changes,
+    moves,
+    crashes,
+    resets,
+  })
+
+  expect ending.catch_up_time is some(time) and time <= 2.5s
+  expect ending.world.sensors.sum(sensor => sensor.link.device.config().version)
+    == lines.count(": wants")
+}

@@ -34,6 +34,17 @@ test "each count is printed beside its own label" {
   ]
 }
 
+test "with groups, two more rows follow the changes" {
+  lines = Tally { changes: 1, group_changes: 2, moves: 3, refused_changes: 4 }.summary(true).lines()
+  expect lines.size == 15
+    and lines[5..9] == [
+      "changes accepted                           1",
+      "group changes accepted                     2",
+      "moves accepted                             3",
+      "changes refused while the server was down  4",
+    ]
+}
+
 test "a copy counts as delayed if it takes over 500 ms" {
   var counts = Tally {}
   counts.count_copies([20ms, 500ms, 501ms])
