@@ -20,5 +20,18 @@ test "$(grep -c ' yes' out)" = 10000
 "$PROGRAM" run --duration 2s --changes 3600000 --crashes 3600000 --resets 3600000 > out
 "$PROGRAM" run --duration 1h --max-delay 300000000h > out
 
+# The same with groups, from one that has every device to more than there are devices.
+for seed in $(seq 50); do
+  "$PROGRAM" run --seed "$seed" --duration 2h --loss 40 --repeat 60 --delay 60 --max-delay 1h \
+    --changes 30 --crashes 10 --resets 20 --groups $((seed % 4 + 1)) --moves 30 > out \
+    || { echo "seed $seed failed with groups"; exit 1; }
+done
+
+for groups in 1 20000; do
+  "$PROGRAM" run --devices 10000 --groups "$groups" --duration 30m > out
+  test "$(grep -c ' yes' out)" = 10000
+done
+"$PROGRAM" run --duration 2s --groups 2 --changes 3600000 --moves 3600000 --resets 3600000 > out
+
 printf 'device a\nset a rate 5\nsync a\nshow\n' | "$PROGRAM" play > out
 tail -n 1 out | grep -q '^a .* yes'

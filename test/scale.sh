@@ -17,3 +17,24 @@ done
 
 timeout 30 "$PROGRAM" run --devices 1 --duration 5m --resets 3600000 > out \
   || { echo "the run failed or was too slow"; exit 1; }
+
+# Nor may a line cost more for every device that it doesn't concern, or a move for every member.
+for line in 'set small low 1' 'clear small low' 'show small' 'assign d1 large' 'set d1 low 1'; do
+  {
+    printf 'group small\ngroup large\nset large low 2 high 8\ndevice a\nassign a small\n'
+    seq 100000 | sed 's/.*/device d&\nassign d& large/'
+    yes "$line" | head -n 300000
+    printf 'set large low 3\nsync d1\nshow large\n'
+  } > script
+  timeout 30 "$PROGRAM" play script > out || { echo "'$line' failed or was too slow"; exit 1; }
+  grep -qx 'large: has \[high=8 low=3\], confirmed by 1 of 100000' out
+done
+
+# One change of 200,000 settings.
+{
+  printf 'device a\ngroup g\nassign a g\nset a own 1\n'
+  echo "set g $(seq 200000 | sed 's/.*/s& 1/' | tr '\n' ' ')"
+  echo "clear g $(seq 200000 | sed 's/^/s/' | tr '\n' ' ')"
+} > script
+timeout 30 "$PROGRAM" play script > out || { echo "a long line failed or was too slow"; exit 1; }
+test "$(tail -n 1 out)" = 'a: wants v3 [own=1]'
