@@ -42,6 +42,13 @@ pub type Link {
   // Rule 5: the server wants what the operator asked for last.
   claim @asked_for.size == @twin.desired.version + 1 and @was_asked_for(@twin.desired)
 
+  // A device is never called confirmed unless it has really run the settings that are wanted now.
+  claim if @twin.is_confirmed() {
+    @newest_run == @twin.desired.version
+      and @twin.reported is some(held)
+      and identical(held.config, @twin.desired)
+  }
+
   // No method, even one that's added later, can keep those rules by rewriting the past.
   claim every method {
     @newest_run == max(old @newest_run, @device.config().version)
@@ -104,6 +111,7 @@ spec fn Link.was_asked_for(self, config: Config) -> Bool {
 // What is known of any report that the device has sent.
 spec fn Link.was_reported(self, report: Report) -> Bool {
   report.epoch <= @last_epoch
+    and report.config.version <= @newest_run
     and @was_asked_for(report.config)
     and if @device.saved is some(saved) { is_in_order(report, saved) }
 }

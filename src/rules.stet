@@ -2,7 +2,7 @@
 // and `now` is its link afterward. World.apply claims them all.
 import ./link { Link, Serial }
 import ./settings
-import ./world { Action, Effect, Power, Sensor }
+import ./world { Action, Effect, Group, GroupId, Power, Sensor }
 
 pub spec fn is_done(effect: Effect) -> Bool { effect.outcome is not :blocked(_) }
 
@@ -73,6 +73,10 @@ pub spec fn keeps_changes(was: Link, now: Link, action: Action, effect: Effect) 
   }
 }
 
+pub spec fn has_new_version(was: Link, now: Link) -> Bool {
+  now.twin.desired.version > was.twin.desired.version
+}
+
 // All that a move or a group's change may do to a device: it wants one new version if its desired
 // settings came out different, and otherwise nothing at all happens to it.
 pub spec fn only_inherits(was: Link, now: Link) -> Bool {
@@ -106,7 +110,7 @@ pub spec fn makes_progress(was: Link, now: Link, action: Action, effect: Effect)
 // Rule 6: only a new version or a reset takes a device out of sync. Besides those, only a restart
 // or the loss of its own message can set an exchange back.
 pub spec fn keeps_progress(was: Link, now: Link, action: Action, effect: Effect) -> Bool {
-  if action is :reset or now.twin.desired.version > was.twin.desired.version { return true }
+  if action is :reset or has_new_version(was, now) { return true }
   if was.is_in_sync() and not now.is_in_sync() { return false }
   action is :restart or every serial: Serial {
     if was.hops_to_sync(serial) > 0 and not (action is :lose(lost) and lost == serial) {
@@ -114,4 +118,29 @@ pub spec fn keeps_progress(was: Link, now: Link, action: Action, effect: Effect)
         or now.is_nearer(effect.sent, was.hops_to_sync(serial))
     }
   }
+}
+
+// Rule 5: every group keeps its name, and all but the one that's changed keep their settings.
+pub spec fn keeps_groups(was: [Group], now: [Group], changed: GroupId?) -> Bool {
+  now.size == was.size and every id, group in was {
+    now[id].name == group.name and (changed == id or identical(now[id].settings, group.settings))
+  }
+}
+
+// Rule 8: a device's desired settings are exactly its group's, with its own laid over them.
+pub spec fn follows_group(sensor: Sensor, groups: [Group]) -> Bool {
+  if sensor.group is some(id) {
+    groups.get(id) is some(group) and sensor.link.follows(group.settings.value)
+  } else {
+    sensor.link.follows(Map())
+  }
+}
+
+// All that a change to this group may do to a device.
+pub spec fn takes_group_change(was: Sensor, now: Sensor, changed: GroupId) -> Bool {
+  if was.group != changed { return identical(now, was) }
+  now.name == was.name
+    and now.power == was.power
+    and now.group == was.group
+    and only_inherits(was.link, now.link)
 }

@@ -32,7 +32,11 @@ pub fn Twin.inherit(edit self, inherited: Frozen<Settings>) -> Bool {
 }
 
 // Whether the server holds a report of the desired version. The device may have been reset since.
-pub fn Twin.is_confirmed(self) -> Bool { @reported?.config.version == @desired.version }
+pub fn Twin.is_confirmed(self) -> Bool {
+  claim result == (@reported is some(held) and held.config.version == @desired.version)
+
+  @reported?.config.version == @desired.version
+}
 
 // Epochs come first, because a reset takes a device's version back to 0.
 fn is_before(a: Report, b: Report) -> Bool {

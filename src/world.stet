@@ -20,7 +20,11 @@ pub data Sensor { name: Text, power: Power, link: Link, group: GroupId? = none }
 pub data Group { name: Text, settings: Frozen<Settings>, members: Set<SensorId> = Set() }
 
 // Devices are listed in the order that they were added.
-pub fn Group.members_in_order(self) -> List<SensorId> { @members.keys().sorted() }
+pub fn Group.members_in_order(self) -> List<SensorId> {
+  claim result.is_sorted() and is_permutation(result, @members.keys())
+
+  @members.keys().sorted()
+}
 
 // Something that happens to one device, or to its settings or messages.
 pub type Action =
@@ -53,6 +57,16 @@ pub type World {
   pub is_server_up: Bool = true,
   nonces: random.Rng,
 }
+  // Rule 8: a device's desired settings are exactly its group's, with its own laid over them.
+  claim every sensor in @sensors { rules.follows_group(sensor, @groups) }
+
+  // A group lists exactly the devices that are in it.
+  claim every id, sensor in @sensors {
+    if sensor.group is some(group) { @groups.get(group) is some(its) and its.members.has(id) }
+  }
+  claim every id, group in @groups {
+    every member in group.members { @sensors.get(member) is some(sensor) and sensor.group == id }
+  }
 
 pub fn World.new(take nonces: random.Rng) -> World { World { nonces } }
 
@@ -60,6 +74,8 @@ pub fn World.new(take nonces: random.Rng) -> World { World { nonces } }
 pub fn World.add_sensor(edit self, name: Str) -> SensorId {
   claim result == old @sensors.size and @sensors.size == result + 1
   claim identical(@sensors[..result], old @sensors) and @is_server_up == old @is_server_up
+  claim @sensors[result].group is none and @sensors[result].link.twin.own.is_empty()
+  claim identical(@groups, old @groups)
 
   @sensors.push(Sensor { name, power: :asleep, link: Link.new(@nonces.next()) })
   @sensors.size - 1
@@ -67,6 +83,11 @@ pub fn World.add_sensor(edit self, name: Str) -> SensorId {
 
 // The group starts with no members or settings.
 pub fn World.add_group(edit self, name: Str) -> GroupId {
+  claim result == old @groups.size and @groups.size == result + 1
+  claim @groups[result].members.is_empty() and @groups[result].settings.is_empty()
+  claim identical(@groups[..result], old @groups)
+  claim identical(@sensors, old @sensors) and @is_server_up == old @is_server_up
+
   @groups.push(Group { name, settings: Frozen.of(Map()) })
   @groups.size - 1
 }
@@ -79,6 +100,15 @@ pub fn World.apply(edit self, id: SensorId, action: Action) -> Effect {
   claim every other in 0..@sensors.size {
     other == id or identical(@sensors[other], (old @sensors)[other])
   }
+
+  // Rule 5: no action alters a group's settings, and only a move alters who is in it.
+  claim rules.keeps_groups(old @groups, @groups, none)
+  claim @sensors[id].group
+    == if rules.is_done(result) and action is :move(group) {
+      group
+    } else {
+      (old @sensors)[id].group
+    }
 
   // It's blocked exactly when a node that it needs is off, and then it does nothing.
   spec was = (old @sensors)[id]
@@ -104,6 +134,7 @@ pub fn World.apply(edit self, id: SensorId, action: Action) -> Effect {
   claim rules.ignores_past_lives(was.link, @sensors[id].link, action)
   claim rules.holds_last_report(was.link, @sensors[id].link, action, result)
   claim rules.keeps_changes(was.link, @sensors[id].link, action, result)
+  claim result.is_new_version == rules.has_new_version(was.link, @sensors[id].link)
   claim rules.keeps_progress(was.link, @sensors[id].link, action, result)
   claim if rules.is_done(result) {
     rules.makes_progress(was.link, @sensors[id].link, action, result)
@@ -149,12 +180,46 @@ pub fn World.apply(edit self, id: SensorId, action: Action) -> Effect {
 pub fn World.change_group(edit self, id: GroupId, change: Change) -> GroupEffect {
   require 0 <= id < @groups.size
 
+  // Rule 9: it's refused exactly when the server is down, and then it does nothing. Otherwise the
+  // group takes all of it, and so by rule 8 does every member.
+  claim (result is :refused) == not (old @is_server_up)
+  claim if result is :refused {
+    identical(self, old self)
+  } else {
+    settings.is_changed((old @groups)[id].settings.value, @groups[id].settings.value, change)
+  }
+
+  // It touches no other group, and no device but its members.
+  claim @sensors.size == old @sensors.size and @is_server_up == old @is_server_up
+  claim rules.keeps_groups(old @groups, @groups, id)
+  claim every at, was in old @sensors { rules.takes_group_change(was, @sensors[at], id) }
+
+  claim if result is :accepted(renewed) {
+    every at, was in old @sensors {
+      renewed.has(at) == rules.has_new_version(was.link, @sensors[at].link)
+    }
+  }
+
   if not @is_server_up { return :refused }
 
   edit group = @groups[id]
   group.settings = change.applied_to(group.settings.value)
   var renewed = Set<SensorId>()
   for member in group.members {
+    invariant @sensors.size == old @sensors.size
+    invariant every at, was in old @sensors {
+      if group.members.has(at) and not _rest.has(at) {
+        rules.takes_group_change(was, @sensors[at], id)
+          and @sensors[at].link.follows(group.settings.value)
+      } else {
+        identical(@sensors[at], was)
+      }
+    }
+
+    invariant every at, was in old @sensors {
+      renewed.has(at) == rules.has_new_version(was.link, @sensors[at].link)
+    }
+
     if @sensors[member].link.inherit(group.settings) { renewed.add(member) }
   }
 
