@@ -1,7 +1,19 @@
 # Notes
 
 ## Open questions
-None.
+The ticket says that after an undo a device wants the version that it wanted before. In two cases
+that would break a rule below, so the rule wins. Its own settings are restored in both.
+
+1. **Is a new version right, once the server has sent the mistake?** The sensor may be running v2, or
+   get it late, and the server can't tell. Going back to v1, or making a second v2, would break rules
+   1 and 6. So the undo wants the old settings as v3, or stays at v2 if they're the same as v2's.
+   That's so even for a sleeping sensor, if a late report drew the update. An update that has left
+   can't be recalled, so the sensor may still apply it, until v3 arrives. The alternative is to
+   refuse such an undo.
+2. **Should an undo uncover what the group has now?** After `set a high 80`, a move or
+   `set cold high 6` may give `a` no new version, so the change can still be undone. But v1 has
+   high=8, which would break rule 8. So it wants high=6 as v2, as if the mistake had never been
+   typed, or as v3 if the mistake was sent.
 
 ## Rules that must always hold
 1. **My sensor never goes back to an older version,** however it's moved between groups. A reset
@@ -10,14 +22,17 @@ None.
 3. **A stale report never overrides a newer one.** Of the reports that reached the server, it shows
    the one that was sent last, even across resets.
 4. **A sensor only runs settings that I asked for,** whole, and never a mix of two versions.
-5. **My change isn't lost.** Once the server has accepted it, only my next change replaces it.
-   Groups, their members and a sensor's own settings survive every crash and reset.
+5. **My change isn't lost.** Once the server has accepted it, only my next change or my undo replaces
+   it. Groups, their members and a sensor's own settings survive every crash and reset.
 6. **A sensor catches up.** Once the network settles and it stays awake, it has the latest settings,
    and the server knows it.
 7. **The same command always prints the same run.**
 8. **A sensor's desired settings are exactly its group's, with its own laid over them.** Its own are
    those set on it by name, and they stay through moves, even when they equal the group's.
 9. **A change is accepted for all of a group's members or for none,** however many settings it has.
+10. **After an undo, the device's own settings are exactly what they were before the change,** and no
+    other device or group is touched.
+11. **Once I've undone a change, the server doesn't send it out.**
 
 ## Other rules
 - A device may draw 64 random bits when it boots, even after a reset.
@@ -27,6 +42,8 @@ None.
 - A change or a move is refused whole while the server is down, and isn't tried again.
 - A change to a device always makes one new version, even if it sets a value that was already there.
   A group's change or a move makes one only for a device whose desired settings come out different.
+- An accepted undo always prints "wants", and never "still wants", even if the version stays.
+- A `set` or `clear` that altered no value is still the last change, and is the one that's undone.
 - A member is "confirmed" when the server holds a report from it with the desired version, whatever
   has happened to it since. So one that has never reported isn't, even at v0.
 - Epochs can skip numbers, since a repeated or late hello uses one up.
