@@ -1,6 +1,6 @@
 // The rules that the server follows. It keeps a Twin for each device, and must write the Twin to
 // disk before it sends a reply or confirms a change. So a crash has nothing to lose.
-import ./protocol { Config, Report, Settings, ToDevice, ToServer }
+import ./protocol { Config, Report, Settings, ToDevice, ToServer, Version }
 import ./settings { Change }
 
 // All that the server knows about one device.
@@ -9,7 +9,12 @@ pub type Twin {
   pub readonly desired: Config = Config.factory(),
   pub readonly reported: Report? = none,
   pub readonly epochs_issued: Int where it >= 0 = 0,
+  pub readonly newest_sent: Version = 0,         // The highest version that any update has carried.
+  pub readonly before_change: Snapshot? = none,  // This is none if there's nothing to undo.
 }
+
+// What a change to a device replaced.
+pub data Snapshot { own: Frozen<Settings>, desired: Config }
 
 // What the server did with a message.
 pub type Outcome = welcomed | recorded | nothing_new | stale
@@ -18,6 +23,7 @@ pub fn Twin.new() -> Twin { Twin {} }
 
 // Changes the device's own settings, which always makes one version. `inherited` is its group's.
 pub fn Twin.change(edit self, change: Change, inherited: Frozen<Settings>) {
+  @before_change = Snapshot { own: @own, desired: @desired }
   @own = change.applied_to(@own.value)
   @desired = Config { version: @desired.version + 1, settings: settings.lay_over(@own, inherited) }
 }
@@ -28,7 +34,21 @@ pub fn Twin.inherit(edit self, inherited: Frozen<Settings>) -> Bool {
   wanted = settings.lay_over(@own, inherited)
   if wanted == @desired.settings { return false }
   @desired = Config { version: @desired.version + 1, settings: wanted }
+  @before_change = none
   true
+}
+
+// Takes back the last change to the device's own settings.
+pub fn Twin.undo(edit self, inherited: Frozen<Settings>) {
+  before = @before_change.take() else panic("there is nothing to undo")
+  @own = before.own
+
+  // Once a version has been sent, the device may run it, whatever it has reported so far. So that
+  // number is used up, and only a higher one can bring the old settings back.
+  if @newest_sent < @desired.version { @desired = before.desired }
+
+  // This makes that higher version. It also uncovers any move or group's change that was hidden.
+  _ = @inherit(inherited)
 }
 
 // Whether the server holds a report of the desired version. The device may have been reset since.
@@ -64,6 +84,8 @@ pub fn Twin.receive(edit self, message: ToServer) -> (Outcome, ToDevice?) {
   }
 }
 
-fn Twin.update_for(self, report: Report) -> ToDevice? {
-  if report.config.version < @desired.version { :update(report.epoch, @desired) } else { none }
+fn Twin.update_for(edit self, report: Report) -> ToDevice? {
+  if report.config.version >= @desired.version { return none }
+  @newest_sent = @desired.version
+  :update(report.epoch, @desired)
 }

@@ -62,3 +62,45 @@ test "within a life, a report of an older version is stale" {
   expect twin.receive(:report(report(1, 3))) == (:stale, none)
   expect twin.reported == report(1, 4)
 }
+
+test "undoing a change that was never sent frees its version" {
+  var twin = twin_wanting(1)
+  _ = twin.receive(:report(report(1, 0)))
+  twin.change(setting("high", "80"), no_group())
+  twin.undo(no_group())
+  expect twin.desired == config(1) and twin.own == config(1).settings
+  expect twin.before_change is none
+  expect twin.receive(:report(report(1, 1))) == (:recorded, none)
+  twin.change(setting("rate", "2"), no_group())
+  expect twin.desired == config(2)
+}
+
+test "undoing a change that was sent makes a new version, though no report shows it" {
+  var twin = twin_wanting(1)
+
+  // A repeated report draws an update, just as a new one does.
+  if each(false, true) { _ = twin.receive(:report(report(1, 0))) }
+  twin.change(setting("rate", "2"), no_group())
+  expect twin.receive(:report(report(1, 0))).1 == :update(1, config(2))
+  twin.undo(no_group())
+  expect twin.desired == Config { ..config(1), version: 3 } and twin.own == config(1).settings
+  expect twin.before_change is none
+}
+
+test "undoing a sent change costs no version if the settings come out the same" {
+  var twin = Twin.new()
+  _ = twin.inherit(config(1).settings)
+  twin.change(setting("rate", "1"), config(1).settings)
+  _ = twin.receive(:report(report(1, 0)))
+  twin.undo(config(1).settings)
+  expect twin.desired == Config { ..config(1), version: 2 } and twin.own.is_empty()
+}
+
+test "an undo uncovers a group's change that the mistake hid" {
+  var twin = Twin.new()
+  _ = twin.inherit(config(1).settings)
+  twin.change(setting("rate", "80"), config(1).settings)
+  expect not twin.inherit(config(2).settings)
+  twin.undo(config(2).settings)
+  expect twin.desired == config(2) and twin.own.is_empty()
+}
