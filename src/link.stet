@@ -196,6 +196,11 @@ pub fn Link.inherit(edit self, inherited: Frozen<Settings>) -> Bool {
   true
 }
 
+pub fn Link.undo(edit self, inherited: Frozen<Settings>) {
+  @twin.undo(inherited)
+  @asked_for = proof_only(@asked_for[..@twin.desired.version] + [@twin.desired])
+}
+
 // Rule 8, given the settings of the device's group.
 pub spec fn Link.follows(self, inherited: Settings) -> Bool {
   settings.is_laid_over(@twin.own.value, inherited, @twin.desired.settings.value)

@@ -6,8 +6,19 @@ const scenario_files = embed "../scenarios/"
 fn with_tool(scene: fn()) { scenarios.run(main, autostart: false, scene) }
 
 test "each sample scenario prints what its .out file says" with scenarios {
-  name =
-    each("reset", "group-waiting", "group-own", "group-moves", "group-server-down", "group-reset")
+  name = each(
+    "reset",
+    "group-waiting",
+    "group-own",
+    "group-moves",
+    "group-server-down",
+    "group-reset",
+    "undo-asleep",
+    "undo-once",
+    "undo-server-down",
+    "undo-group",
+    "undo-reset",
+  )
   with_tool(() => {
     for (file, contents) in scenario_files { scenarios.write_file("./{file}", contents) }
     expected = scenarios.read_file("./{name}.out") else panic("each script has its output")
@@ -163,6 +174,9 @@ test "a mistake in a script stops it, and names the line" with scenarios {
     ("device server", :name_taken),
     ("deliver a 1", :unknown_message),
     ("deliver a first", :unknown_message),
+    ("undo", :unknown_command),
+    ("undo b", :unknown_device),
+    ("undo server", :unknown_device),
   )
   with_tool(() => {
     expect run_command("play", input: "device a\ngroup cold\n\n{line}\nshow\n")
@@ -191,6 +205,23 @@ test "a bad line about a group stops a script, after what the earlier lines prin
       exit_code: 2,
       stdout: "cold: operator sets low=2: has [low=2]\n",
       stderr: "reconcile: line 4: that's a group, and this needs a device\n",
+    }
+  })
+}
+
+test "an undo can't name a group or a setting" with scenarios {
+  with_tool(() => {
+    expect run_command("play", input: "device a\ngroup cold\nset cold low 2\nundo cold\n")
+      == CommandResult {
+        exit_code: 2,
+        stdout: "cold: operator sets low=2: has [low=2]\n",
+        stderr: "reconcile: line 4: that's a group, and this needs a device\n",
+      }
+
+    expect run_command("play", input: "device a\nset a rate 5\nundo a rate\n") == CommandResult {
+      exit_code: 2,
+      stdout: "a: operator sets rate=5: wants v1 [rate=5]\n",
+      stderr: "reconcile: line 3: unknown command, or the wrong number of words\n",
     }
   })
 }

@@ -11,6 +11,7 @@ pub fn event(world: World, id: SensorId, action: Action, effect: Effect) -> Text
   sensor = world.sensors[id]
   var line = "{sensor.name}: {action_text(world, sensor.link, action)}"
   match effect.outcome {
+    :done if action is :undo => line.add(": wants {config_text(sensor.link.twin.desired)}")
     :done => if action is :change(_) | :move(_) {
       line.add(": {wants_text(sensor, effect.is_new_version)}")
     }
@@ -91,6 +92,7 @@ fn member_text(sensor: Sensor) -> Text {
 fn action_text(world: World, pair: Link, action: Action) -> Text {
   match action {
     :change(change) => change_text(change)
+    :undo => "operator undoes its last change"
     :move(some(group)) => "operator assigns it to {world.groups[group].name}"
     :move(none) => "operator unassigns it"
     :wake => "wakes"
@@ -128,9 +130,10 @@ table outcome_text(outcome: link.Outcome) -> Str {
 }
 
 table obstacle_text(obstacle: Obstacle) -> Str {
-  :server_down   => "the server is down"
-  :device_asleep => "the device is asleep"
-  :device_down   => "the device is down"
+  :server_down     => "the server is down"
+  :device_asleep   => "the device is asleep"
+  :device_down     => "the device is down"
+  :nothing_to_undo => "there is nothing to undo"
 }
 
 fn numbered_message(pair: Link, serial: Serial) -> Text {

@@ -6,10 +6,11 @@ import ./world { Action, Effect, Group, GroupId, Power, Sensor }
 
 pub spec fn is_done(effect: Effect) -> Bool { effect.outcome is not :blocked(_) }
 
-// Whether the nodes that the action needs are on.
+// Whether the nodes that the action needs are on, and an undo has a change to take back.
 pub spec fn can_happen(action: Action, sensor: Sensor, is_server_up: Bool) -> Bool {
   match action {
     :change(_) | :move(_) => is_server_up
+    :undo => is_server_up and sensor.link.twin.before_change is not none
     :deliver(serial) if sensor.link.in_flight.get(serial) is some(:to_server(_)) => is_server_up
     :deliver(_) | :check_in => sensor.power is :awake
     :wake | :sleep | :crash => sensor.power is not :down
@@ -22,7 +23,7 @@ pub spec fn power_after(action: Action, before: Power) -> Power {
     :wake | :restart | :reset => :awake
     :sleep => :asleep
     :crash => :down
-    :change(_) | :move(_) | :check_in | :deliver(_) | :lose(_) => before
+    :change(_) | :undo | :move(_) | :check_in | :deliver(_) | :lose(_) => before
   }
 }
 
@@ -103,7 +104,7 @@ pub spec fn makes_progress(was: Link, now: Link, action: Action, effect: Effect)
       } else {
         now.is_in_sync()
       }
-    :change(_) | :move(_) | :sleep | :crash | :lose(_) => effect.sent is none
+    :change(_) | :undo | :move(_) | :sleep | :crash | :lose(_) => effect.sent is none
   }
 }
 

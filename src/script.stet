@@ -47,6 +47,7 @@ pub fn Player.play(edit self, line: [u8]) -> Text uses nothing {
     }
     ["set", name, _, _, ..] => @change(name, parse_set(words[2..]))
     ["clear", name, _, ..] => @change(name, parse_clear(words[2..]))
+    ["undo", name] => @act(name, :undo)
     ["assign", name, group] => @act(name, :move(@group_id(group)))
     ["unassign", name] => @act(name, :move(none))
     ["crash", "server"] => @switch_server(false)

@@ -29,6 +29,7 @@ pub fn Group.members_in_order(self) -> List<SensorId> {
 // Something that happens to one device, or to its settings or messages.
 pub type Action =
   | change(Change)
+  | undo            // The operator takes back its last change.
   | move(GroupId?)  // The operator assigns it to a group, or with none unassigns it.
   | wake
   | check_in
@@ -40,7 +41,7 @@ pub type Action =
   | lose(Serial)
 
 // Why an action did nothing.
-pub type Obstacle = server_down | device_asleep | device_down
+pub type Obstacle = server_down | device_asleep | device_down | nothing_to_undo
 
 pub type Outcome = done | handled(link.Outcome) | blocked(Obstacle)
 pub data Effect { outcome: Outcome = :done, sent: Serial? = none, is_new_version: Bool = false }
@@ -150,6 +151,11 @@ pub fn World.apply(edit self, id: SensorId, action: Action) -> Effect {
       sensor.link.change(change, settings_of(@groups, sensor.group))
       return Effect { is_new_version: true }
     }
+    :undo => {
+      undone = sensor.link.twin.desired.version
+      sensor.link.undo(settings_of(@groups, sensor.group))
+      return Effect { is_new_version: sensor.link.twin.desired.version > undone }
+    }
     :move(group) => {
       if sensor.group is some(left) { _ = @groups[left].members.swap_remove(id) }
       if group is some(joined) { _ = @groups[joined].members.add(id) }
@@ -250,7 +256,8 @@ fn World.obstacle(self, sensor: Sensor, action: Action) -> Obstacle? {
   }
 
   match action {
-    :change(_) | :move(_) => at_server
+    :undo if @is_server_up and sensor.link.twin.before_change is none => :nothing_to_undo
+    :change(_) | :undo | :move(_) => at_server
     :deliver(serial) => if sensor.link.in_flight[serial] is :to_server(_) {
       at_server
     } else {
