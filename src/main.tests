@@ -18,6 +18,8 @@ test "each sample scenario prints what its .out file says" with scenarios {
     "undo-server-down",
     "undo-group",
     "undo-reset",
+    "undo-sent",
+    "undo-uncovers",
   )
   with_tool(() => {
     for (file, contents) in scenario_files { scenarios.write_file("./{file}", contents) }
