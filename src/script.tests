@@ -1,4 +1,4 @@
-// Plays generated scripts beside a plain model of groups, which shares no code with the server.
+// Plays generated scripts beside a plain model, which shares no code with the server.
 import ./protocol { Config }
 
 type DeviceName = a | b | c
@@ -12,6 +12,7 @@ type Edit = set(Bool?, Bool?, Bool?) | clear(Bool, Bool, Bool)
 type Step =
   | edit_device(DeviceName, Edit)
   | edit_group(GroupName, Edit)
+  | undo(DeviceName)
   | move(DeviceName, GroupName?)
   | sync(DeviceName)
   | restart(DeviceName)
@@ -29,6 +30,8 @@ data ModelDevice {
   group: GroupName? = none,
   versions: List<Values> = [blank],
   newest_run: Int = 0,
+  own_before: Values? = none,  // This is none if there's nothing to undo.
+  sent: Set<Int> = Set(),      // The versions that were seen on the network.
 }
 
 data Model { devices: List<ModelDevice>, groups: List<Values> }
@@ -78,6 +81,7 @@ fn Model.rework(edit self, name: DeviceName, is_always_new: Bool) -> Text {
   for i in 0..3 { desired[i] = device.own[i] else desired[i] }
   is_new = is_always_new or device.versions.last() != desired
   if is_new { device.versions.push(desired) }
+  if is_new and not is_always_new { device.own_before = none }
   "{if is_new { "" } else { "still " }}wants v{device.versions.size - 1} {brackets(desired)}"
 }
 
@@ -85,8 +89,15 @@ fn Model.rework(edit self, name: DeviceName, is_always_new: Bool) -> Text {
 fn Model.accept(edit self, step: Step) -> Text {
   match step {
     :edit_device(name, change) => {
+      @devices[Int(name)].own_before = @devices[Int(name)].own
       change.apply(edit @devices[Int(name)].own)
       @rework(name, true)
+    }
+    :undo(name) => {
+      edit device = @devices[Int(name)]
+      device.own = device.own_before.take() else return "fails, there is nothing to undo"
+      if not device.sent.has(device.versions.size - 1) { _ = device.versions.pop() }
+      @rework(name, false).trim_prefix("still ")
     }
     :edit_group(group, change) => {
       change.apply(edit @groups[Int(group)])
@@ -107,6 +118,7 @@ fn Step.order(self) -> (Text, Text)? {
   match self {
     :edit_device(name, change) => change.words(name.name)
     :edit_group(group, change) => change.words(group.name)
+    :undo(name) => ("undo {name.name}", "{name.name}: operator undoes its last change")
     :move(name, some(group)) =>
       ("assign {name.name} {group.name}", "{name.name}: operator assigns it to {group.name}")
     :move(name, none) => ("unassign {name.name}", "{name.name}: operator unassigns it")
@@ -159,9 +171,7 @@ fn values_of(config: Config) -> Values {
   values
 }
 
-test "groups follow a plain model, through any moves, resets and late messages" (
-  steps: List<Step>,
-) {
+fn expect_same_as_model(steps: [Step]) {
   var player = Player.new()
   for line in ["group cold", "device a", "device b", "group warm", "device c"] {
     _ = player.play(line)
@@ -189,6 +199,13 @@ test "groups follow a plain model, through any moves, resets and late messages" 
       expect values_of(running) == device.versions[running.version]
       expect running.version == 0 or running.version >= device.newest_run
       device.newest_run = max(device.newest_run, running.version)
+
+      // No number is used again once an update has carried it.
+      for _, message in player.world.sensors[id].link.in_flight {
+        :to_device(:update(_, config)) = message else continue
+        expect values_of(config) == device.versions[config.version]
+        _ = device.sent.add(config.version)
+      }
     }
   }
 
@@ -199,4 +216,37 @@ test "groups follow a plain model, through any moves, resets and late messages" 
     expect pair.twin.is_confirmed()
     expect values_of(pair.device.config()) == model.devices[Int(name)].versions.last()
   }
+}
+
+test "groups and undos follow a plain model, through any moves, resets and late messages" (
+  steps: List<Step>,
+) {
+  expect_same_as_model(steps)
+}
+
+// Generated steps are spread over three devices, so they seldom crowd around one undo.
+test "so does an undo, after any two steps that follow the mistake" {
+  choices: List<Step> = [
+    :edit_device(:a, :clear(true, false, false)),
+    :edit_group(:cold, :set(true, none, none)),
+    :edit_group(:cold, :set(none, true, none)),
+    :undo(:a),
+    :move(:a, none),
+    :sync(:a),
+    :restart(:a),
+    :reset(:a),
+    :deliver(:a, 0),
+    :blip,
+  ]
+  expect_same_as_model([
+    :edit_group(:cold, :set(false, none, none)),
+    :move(:a, :cold),
+    :sync(:a),
+    :edit_device(:a, :set(each(true, false), none, none)),
+    each(choices),
+    each(choices),
+    :undo(:a),
+    :edit_device(:a, :set(none, none, true)),
+    :deliver(:a, 0),
+  ])
 }
