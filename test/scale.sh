@@ -4,7 +4,7 @@
 set -eu
 
 for line in 'reset a' 'restart a' 'crash a' 'wake a' 'sleep a' 'deliver a 1' 'sync a' \
-    'set a rate 1' 'clear a rate' 'restart server' show; do
+    'set a rate 1' 'clear a rate' "$(printf 'set a rate 1\nundo a')" 'restart server' show; do
   {
     echo 'device a'
     yes 'wake a' | head -n 100000
@@ -19,7 +19,8 @@ timeout 30 "$PROGRAM" run --devices 1 --duration 5m --resets 3600000 > out \
   || { echo "the run failed or was too slow"; exit 1; }
 
 # Nor may a line cost more for every device that it doesn't concern, or a move for every member.
-for line in 'set small low 1' 'clear small low' 'show small' 'assign d1 large' 'set d1 low 1'; do
+for line in 'set small low 1' 'clear small low' 'show small' 'assign d1 large' 'set d1 low 1' \
+    "$(printf 'set d1 low 1\nundo d1')"; do
   {
     printf 'group small\ngroup large\nset large low 2 high 8\ndevice a\nassign a small\n'
     seq 100000 | sed 's/.*/device d&\nassign d& large/'
@@ -38,3 +39,13 @@ done
 } > script
 timeout 30 "$PROGRAM" play script > out || { echo "a long line failed or was too slow"; exit 1; }
 test "$(tail -n 1 out)" = 'a: wants v3 [own=1]'
+
+# An undo that brings back 200,000 settings.
+{
+  echo 'device a'
+  echo "set a $(seq 200000 | sed 's/.*/s& 1/' | tr '\n' ' ')"
+  echo "clear a $(seq 200000 | sed 's/^/s/' | tr '\n' ' ')"
+  echo 'undo a'
+} > script
+timeout 30 "$PROGRAM" play script > out || { echo "a large undo failed or was too slow"; exit 1; }
+test "$(tail -n 1 out | cut -d : -f 3)" = "$(head -n 1 out | cut -d : -f 3)"
