@@ -21,8 +21,10 @@ pub type Link {
   echoes: Map<Nonce, Int> = Map(),  // How many of the welcomes in flight echo each nonce.
 
   // What an onlooker would remember. These take no space, and no node can read them.
-  asked_for: ProofOnly<List<Config>> = proof_only([Config.factory()]),  // Every version so far.
   last_epoch: ProofOnly<Int> = proof_only(0),  // The last epoch that the device took, in any life.
+
+  // Every version so far, but for those that were undone before they were sent.
+  asked_for: ProofOnly<List<Config>> = proof_only([Config.factory()]),
 
   // The last-sent report that reached the server.
   pub readonly last_heard: ProofOnly<Serial> = proof_only(0),
@@ -53,14 +55,24 @@ pub type Link {
   claim every method {
     @newest_run == max(old @newest_run, @device.config().version)
   }
-  claim every method except [change, inherit] { identical(@asked_for, old @asked_for) }
-  claim every method except [change] { identical(@twin.own, (old @twin).own) }
+  claim every method except [change, inherit, undo] { identical(@asked_for, old @asked_for) }
+  claim every method except [change, undo] { identical(@twin.own, (old @twin).own) }
   claim every method except [reset] {
     @reset_after == old @reset_after and @device.config().version >= (old @device).config().version
   }
   claim every method except [deliver] {
     @last_heard == old @last_heard and identical(@twin.reported, (old @twin).reported)
   }
+
+  // Once a version has been sent, its number stands for those settings for good, despite any undo.
+  claim every method {
+    @twin.newest_sent >= (old @twin).newest_sent and every version in 0..=(old @twin).newest_sent {
+      identical(@asked_for.get(version), (old @asked_for).get(version))
+    }
+  }
+
+  // Rule 11: the server sends only what it wants at that moment, so never a change that's undone.
+  claim every method { @sent_only_desired(old self) }
 
   // A message keeps its number and its contents, and a new one gets a higher number.
   claim every method { @last_sent >= old @last_sent }
@@ -78,7 +90,10 @@ pub type Link {
   claim @was_asked_for(Config.factory())
   claim 0 <= @last_heard <= @last_sent
   claim if @twin.reported is some(held) { @was_reported(held) } else { @last_heard == 0 }
-  claim 0 <= @newest_run <= @twin.desired.version
+  claim 0 <= @newest_run <= @twin.newest_sent <= @twin.desired.version
+  claim if @twin.before_change is some(before) {
+    before.desired.version == @twin.desired.version - 1 and @was_asked_for(before.desired)
+  }
   claim 0 <= @last_epoch <= @twin.epochs_issued
   claim 0 <= @reset_after <= @last_sent
   claim if @device.saved is some(saved) { saved.epoch == @last_epoch }
@@ -132,6 +147,7 @@ spec fn Link.is_possible(self, message: Message, is_from_past_life: Bool) -> Boo
     // So an update with that epoch was written after the reset, when nothing older was wanted.
     :to_device(:update(epoch, config)) => epoch <= @last_epoch
       and @was_asked_for(config)
+      and config.version <= @twin.newest_sent
       and if @is_current(epoch) {
         not is_from_past_life and (config.version >= @newest_run or @device.config().version > 0)
       }
@@ -140,6 +156,14 @@ spec fn Link.is_possible(self, message: Message, is_from_past_life: Bool) -> Boo
 
 spec fn Link.is_current(self, epoch: Epoch) -> Bool {
   @device.saved is some(saved) and saved.epoch == epoch
+}
+
+spec fn Link.sent_only_desired(self, was: Link) -> Bool {
+  every serial, message in @in_flight {
+    if serial > was.last_sent and message is :to_device(:update(_, config)) {
+      identical(config, @twin.desired)
+    }
+  }
 }
 
 pub fn Link.new(nonce: Nonce) -> Link { Link { device: Device.boot(none, nonce) } }
@@ -197,8 +221,32 @@ pub fn Link.inherit(edit self, inherited: Frozen<Settings>) -> Bool {
 }
 
 pub fn Link.undo(edit self, inherited: Frozen<Settings>) {
+  // Rule 5: an undo takes back no version but the last.
+  claim every version in 0..(old @twin).desired.version {
+    identical(@asked_for.get(version), (old @asked_for).get(version))
+  }
+
+  claim @follows(inherited.value)
+  claim identical(@device, old @device) and identical(@twin.reported, (old @twin).reported)
+
   @twin.undo(inherited)
   @asked_for = proof_only(@asked_for[..@twin.desired.version] + [@twin.desired])
+}
+
+// For its claim alone: a mistake that's undone at once costs the device no version, and so no
+// battery. If it was in sync or confirmed, it is so again.
+pub fn undo_leaves_no_trace(take pair: Link, mistake: Change, inherited: Frozen<Settings>) -> Bool {
+  proved require pair.follows(inherited.value)
+
+  claim result
+
+  was = pair
+  pair.change(mistake, inherited)
+  pair.undo(inherited)
+  pair.twin.own == was.twin.own
+    and pair.twin.desired == was.twin.desired
+    and pair.twin.is_confirmed() == was.twin.is_confirmed()
+    and pair.is_in_sync() == was.is_in_sync()
 }
 
 // Rule 8, given the settings of the device's group.

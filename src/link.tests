@@ -61,6 +61,23 @@ test "a late update that overtakes a check-in carries the exchange on" {
   expect link.is_in_sync() and link.device.config() == config(2)
 }
 
+test "an undo can cut an exchange short, and the next check-in finishes it" {
+  var link = Link.new(1)
+  _ = link.talk()
+  link.change(setting("rate", "1"), no_group())
+  late_report = link.check_in()
+  _ = link.deliver(late_report)
+  _ = link.deliver(link.last_sent)  // The device applies version 1, but its report is lost.
+  link.change(setting("rate", "2"), no_group())
+  link.undo(no_group())
+
+  // This would have drawn version 2, and then a report of it.
+  _ = link.deliver(late_report)
+  expect link.deliver(link.last_sent) == Delivery { outcome: :at_device(:nothing_new), reply: none }
+  expect not link.is_in_sync()
+  expect link.talk() == 1 and link.is_in_sync()
+}
+
 test "a crash keeps the settings and the epoch" {
   var link = Link.new(1)
   link.change(setting("rate", "1"), no_group())

@@ -59,18 +59,60 @@ pub spec fn holds_last_report(was: Link, now: Link, action: Action, effect: Effe
   }
 }
 
-// Rule 5: an accepted change alters the own settings that it names, and nothing else alters any. It
-// always makes one version, and nothing but a move makes another.
+// Rule 5: an accepted change alters the own settings that it names, and nothing but its undo alters
+// any. It always makes one version, and nothing but a move or an undo makes another.
 pub spec fn keeps_changes(was: Link, now: Link, action: Action, effect: Effect) -> Bool {
   wanted = was.twin.desired
   wants = now.twin.desired
   if is_done(effect) and action is :change(change) {
     wants.version == wanted.version + 1
       and settings.is_changed(was.twin.own.value, now.twin.own.value, change)
+  } else if is_done(effect) and action is :undo {
+    takes_back(was, now)
   } else if is_done(effect) and action is :move(_) {
     only_inherits(was, now)
   } else {
     identical(wants, wanted) and identical(now.twin.own, was.twin.own)
+  }
+}
+
+// Rule 10: an undo restores the own settings. It goes back to the earlier version too, unless the
+// change was sent. From there, it makes one new version if the desired settings differ.
+spec fn takes_back(was: Link, now: Link) -> Bool {
+  before = was.twin.before_change else return false
+  is_sent = was.twin.newest_sent == was.twin.desired.version
+  base = if is_sent { was.twin.desired } else { before.desired }
+  wants = now.twin.desired
+  identical(now.twin.own, before.own)
+    and if wants.settings == base.settings {
+      identical(wants, base)
+    } else {
+      wants.version == base.version + 1
+    }
+}
+
+// Rule 10: the server keeps what the last accepted change replaced, through any crash or reset,
+// until that change is undone or the device is given another version.
+pub spec fn remembers_change(was: Link, now: Link, action: Action, effect: Effect) -> Bool {
+  kept = now.twin.before_change
+  if is_done(effect) and action is :change(_) {
+    kept is some(before)
+      and identical(before.own, was.twin.own)
+      and identical(before.desired, was.twin.desired)
+  } else if (is_done(effect) and action is :undo) or has_new_version(was, now) {
+    kept is none
+  } else {
+    identical(kept, was.twin.before_change)
+  }
+}
+
+// A version counts as sent from when an update carries it, and no sooner.
+pub spec fn knows_what_it_sent(was: Link, now: Link, effect: Effect) -> Bool {
+  if effect.sent is some(serial)
+      and now.in_flight.get(serial) is some(:to_device(:update(_, config))) {
+    now.twin.newest_sent == config.version
+  } else {
+    now.twin.newest_sent == was.twin.newest_sent
   }
 }
 
@@ -79,10 +121,12 @@ pub spec fn has_new_version(was: Link, now: Link) -> Bool {
 }
 
 // All that a move or a group's change may do to a device: it wants one new version if its desired
-// settings came out different, and otherwise nothing at all happens to it.
+// settings came out different, which leaves nothing to undo. Otherwise nothing happens to it.
 pub spec fn only_inherits(was: Link, now: Link) -> Bool {
   if now.twin.desired.settings == was.twin.desired.settings { return identical(now, was) }
   now.twin.desired.version == was.twin.desired.version + 1
+    and now.twin.before_change is none
+    and now.twin.newest_sent == was.twin.newest_sent
     and identical(now.twin.own, was.twin.own)
     and identical(now.twin.reported, was.twin.reported)
     and identical(now.device, was.device)
@@ -108,11 +152,12 @@ pub spec fn makes_progress(was: Link, now: Link, action: Action, effect: Effect)
   }
 }
 
-// Rule 6: only a new version or a reset takes a device out of sync. Besides those, only a restart
-// or the loss of its own message can set an exchange back.
+// Rule 6: only a new version or a reset takes a device out of sync. Besides those, only a restart,
+// the loss of its own message or the undoing of the version that it's for can set an exchange back.
 pub spec fn keeps_progress(was: Link, now: Link, action: Action, effect: Effect) -> Bool {
   if action is :reset or has_new_version(was, now) { return true }
   if was.is_in_sync() and not now.is_in_sync() { return false }
+  if action is :undo and now.twin.desired.version < was.twin.desired.version { return true }
   action is :restart or every serial: Serial {
     if was.hops_to_sync(serial) > 0 and not (action is :lose(lost) and lost == serial) {
       now.hops_to_sync(serial) == was.hops_to_sync(serial)

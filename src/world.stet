@@ -76,6 +76,7 @@ pub fn World.add_sensor(edit self, name: Str) -> SensorId {
   claim result == old @sensors.size and @sensors.size == result + 1
   claim identical(@sensors[..result], old @sensors) and @is_server_up == old @is_server_up
   claim @sensors[result].group is none and @sensors[result].link.twin.own.is_empty()
+  claim @sensors[result].link.twin.before_change is none
   claim identical(@groups, old @groups)
 
   @sensors.push(Sensor { name, power: :asleep, link: Link.new(@nonces.next()) })
@@ -111,7 +112,8 @@ pub fn World.apply(edit self, id: SensorId, action: Action) -> Effect {
       (old @sensors)[id].group
     }
 
-  // It's blocked exactly when a node that it needs is off, and then it does nothing.
+  // It's blocked exactly when a node that it needs is off or there's nothing to undo, and then it
+  // does nothing.
   spec was = (old @sensors)[id]
   claim rules.is_done(result) == rules.can_happen(action, was, @is_server_up)
   claim if rules.is_done(result) {
@@ -135,6 +137,8 @@ pub fn World.apply(edit self, id: SensorId, action: Action) -> Effect {
   claim rules.ignores_past_lives(was.link, @sensors[id].link, action)
   claim rules.holds_last_report(was.link, @sensors[id].link, action, result)
   claim rules.keeps_changes(was.link, @sensors[id].link, action, result)
+  claim rules.remembers_change(was.link, @sensors[id].link, action, result)
+  claim rules.knows_what_it_sent(was.link, @sensors[id].link, result)
   claim result.is_new_version == rules.has_new_version(was.link, @sensors[id].link)
   claim rules.keeps_progress(was.link, @sensors[id].link, action, result)
   claim if rules.is_done(result) {
