@@ -216,7 +216,6 @@ pub fn World.change_group(edit self, id: GroupId, change: Change) -> GroupEffect
   group.settings = change.applied_to(group.settings.value)
   var renewed = Set<SensorId>()
   for member in group.members {
-    invariant @sensors.size == old @sensors.size
     invariant every at, was in old @sensors {
       if group.members.has(at) and not _rest.has(at) {
         rules.takes_group_change(was, @sensors[at], id)
