@@ -43,3 +43,43 @@ A `;` separates a script's lines, and each script starts with `device a`.
 6. **An undo may not bring back the settings that were wanted before** (open question 2).
    `group g; assign a g; set g high 8; sync a; set a high 80; set g high 6; undo a` wants
    "v2 [high=6]", and not v1. I think that's right, though the output has now shown two different v2s.
+
+## 2027-01-06, at 3549293 (a second look at the same code)
+
+**No bug found.**
+
+### What I tried
+- The timetable of 2,000 traced runs with mixed options, against NOTES.md: sleep, check-ins,
+  downtime, latency, the gateway, the dealing among groups, and the time to sync, to the millisecond.
+  Every row of the tally but "copies delayed" matched the trace.
+- Each of those traces replayed as a script. `play` printed the same events and the same final
+  table, nonces aside.
+- "As if I'd never typed the line": 10,000 random scripts, each with and without a mistake and its
+  undo. Where the undo was accepted, the sensors ended with the same settings. In the 4,931 where the
+  mistake wasn't sent and no move or group's change came between, every later line was the same too.
+- Rates, over 20,000 devices and groups. They're within 3%, except that a run is in effect 1 ms
+  short of trouble, which shows only in one of a few milliseconds.
+- Options that are malformed, repeated or out of range, odd file names, delays that pass the end of
+  the clock, and `play` driven a line at a time through a pipe.
+- Cost after something large: a group emptied of 200,000 members, a million devices, and a run of
+  10,000 hours, whose memory stayed flat. Only case 10 was slow.
+
+### For the owner to decide
+These are written, and numbered, as above. No rule forbids them, but they could hurt a user.
+
+7. **An undo meant for a group's mistake can put that mistake on the sensor** (open question 2).
+   `group g; assign a g; set a high 8; sync a; set g high 80; undo a` wants high=80. The sensor's own
+   high=8 had shielded it, and that's the change that is taken back, however old it is.
+8. **An undo after a refused mistake takes back the good change before it,** as the ticket says.
+   `set a high 8; sync a; crash server; set a high 80; restart server; undo a` wants "v2 []". Here
+   and in case 7, should the undo's line name the change that it took back?
+9. **Some slips in a script's text are accepted,** and `play` exits with 0. Should they be bad lines?
+   - Quotes don't join words: `set a label "big cold room"` sets `label` to `"big`, and `cold` to `room"`.
+   - A no-break space, as pasted from a web page, doesn't part them. With one before each number,
+     `set a high 8 low 2` sets one setting, named `high 8`, to `low 2`.
+   - A lone CR doesn't end a line. So a file with only those, whose first line is a comment, does nothing.
+10. **A device that once had very many settings stays costly after they're cleared.** Set `s1` to
+    `s200000` on `a` in one line, and clear them in the next. Then 300,000 lines of `set a x 1` take
+    58 s, where they'd take 0.3 s, and 1,000 rounds of `set a x 1; sync a` take 2 GB. A group is
+    slowed too. I don't count it as a bug, since no real sensor has that many settings, and with
+    1,000 the cost is slight.
