@@ -211,6 +211,35 @@ test "a bad line about a group stops a script, after what the earlier lines prin
   })
 }
 
+// The script stops at this line, and says why, after printing `stdout`.
+fn expect_bad_line(input: Str, stdout: Str, line_number: Int, why: Str) {
+  with_tool(() => {
+    expect run_command("play", input: input)
+      == CommandResult { exit_code: 2, stdout, stderr: "reconcile: line {line_number}: {why}\n" }
+  })
+}
+
+test "a comment at the end of a change makes a bad line" with scenarios {
+  in_name = "a setting's name can't start with `#`; a comment needs a line of its own"
+  (line, why): (Str, Str) = each(
+    ("clear a low # keep high", in_name),
+    ("set a high 8 # limit", in_name),
+    ("set a high 8 #limit", in_name),
+    ("set a high # limit", "a value can't be `#` alone; a comment needs a line of its own"),
+  )
+  stdout = """
+    a: operator sets high=8 low=2: wants v1 [high=8 low=2]
+    a: wakes; sends #1 hello(99ec5f36cb75f2b4)
+    a: delivery of #1 hello(99ec5f36cb75f2b4): server issues an epoch; sends #2 welcome(99ec5f36cb75f2b4, epoch 1)
+    a: delivery of #2 welcome(99ec5f36cb75f2b4, epoch 1): device joins; sends #3 report(epoch 1, v0)
+    a: delivery of #3 report(epoch 1, v0): server records it; sends #4 update(epoch 1, v1)
+    a: delivery of #4 update(epoch 1, v1): device applies it; sends #5 report(epoch 1, v1)
+    a: delivery of #5 report(epoch 1, v1): server records it
+
+    """
+  expect_bad_line("device a\nset a high 8 low 2\nsync a\n{line}\n", stdout, 4, why)
+}
+
 test "an undo can't name a group or a setting" with scenarios {
   with_tool(() => {
     expect run_command("play", input: "device a\ngroup cold\nset cold low 2\nundo cold\n")
