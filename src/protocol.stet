@@ -9,6 +9,7 @@
 // A life lasts from one factory reset to the next. The nonce shows the device that a welcome was
 // written during this life. The server never issues an epoch twice, so that epoch is higher than
 // any that an earlier life took, and both sides can use it to tell lives apart.
+import ./wording { SettingName, SettingValue }
 
 // A random number that a device draws each time it boots.
 pub type Nonce = u64
@@ -20,7 +21,7 @@ pub type Epoch = Int where it >= 1
 pub type Version = Int where it >= 0
 
 // A value for each setting that differs from the factory's.
-pub type Settings = Map<Text, Text>
+pub type Settings = Map<SettingName, SettingValue>
 
 // All of a device's settings. They always travel whole, so a lost message leaves no gap to fill.
 pub data Config { version: Version, settings: Frozen<Settings> }

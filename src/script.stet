@@ -5,6 +5,7 @@ import ./link { Serial }
 import ./narration
 import ./protocol { Settings }
 import ./settings { Change }
+import ./wording { SettingName }
 import ./world { Action, Effect, GroupId, SensorId, World }
 
 pub table Problem | message: LogLine {
@@ -30,6 +31,9 @@ pub fn Player.new() -> Player { Player { world: World.new(random.new(0)) } }
 
 // Returns the lines to print.
 pub fn Player.play(edit self, line: [u8]) -> Text uses nothing {
+  // Rule 12: a bad line changes nothing.
+  claim if fails { identical(self, old self) }
+
   text = line.utf8() else fail Problem.not_utf8
   if text.is_blank() or text.trim().starts_with("#") { return "" }
 
@@ -78,7 +82,7 @@ fn parse_set(words: [Str]) -> Change {
 }
 
 fn parse_clear(words: [Str]) -> Change {
-  var names = Set<Text>()
+  var names = Set<SettingName>()
   for name in words {
     if not names.add(name) { fail Problem.named_twice }
   }

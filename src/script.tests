@@ -250,3 +250,30 @@ test "so does an undo, after any two steps that follow the mistake" {
     :deliver(:a, 0),
   ])
 }
+
+// What the line prints, or none if it's bad.
+fn Player.attempt(edit self, line: Str) -> Text? {
+  @play(line) catch _ { none }
+}
+
+// Device `a` is in group `cold`.
+fn player_with_group(is_server_up: Bool) -> Player {
+  var player = Player.new()
+  for line in ["device a", "group cold", "assign a cold"] { _ = player.play(line) }
+  if not is_server_up { _ = player.play("crash server") }
+  player
+}
+
+test "no comment can be taken for a part of any change" (
+  change: Edit,
+  comment: List<Setting>,
+  is_spaced: Bool,
+  is_group: Bool,
+  is_server_up: Bool,
+) {
+  (line, _) = change.words(if is_group { "cold" } else { "a" }) else return
+  remark = "{if is_spaced { "# " } else { "#" }}{comment.map(word => word.name).join(" ")}"
+  var player = player_with_group(is_server_up)
+  expect player.attempt("{line} {remark}") is none
+  expect player.attempt(line) is not none
+}

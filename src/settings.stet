@@ -1,8 +1,9 @@
 // How settings are changed, and how a device's own are combined with its group's.
 import ./protocol { Settings }
+import ./wording { SettingName }
 
 // One change, with its settings in the order that they were typed. It can't name one twice.
-pub type Change = set(Settings) | clear(Set<Text>)
+pub type Change = set(Settings) | clear(Set<SettingName>)
 
 pub fn Change.applied_to(self, before: Settings) -> Frozen<Settings> {
   claim is_changed(before, result.value, self)
@@ -27,7 +28,7 @@ pub fn lay_over(own: Frozen<Settings>, inherited: Frozen<Settings>) -> Frozen<Se
 
 // Rule 5: a change alters every setting that it names, and no other.
 pub spec fn is_changed(before: Settings, after: Settings, change: Change) -> Bool {
-  every name: Text {
+  every name: SettingName {
     match change {
       :set(values) if values.has(name) => after.get(name) == values.get(name)
       :clear(names) if names.has(name) => not after.has(name)
@@ -38,7 +39,7 @@ pub spec fn is_changed(before: Settings, after: Settings, change: Change) -> Boo
 
 // Rule 8: a setting is the device's own if it has one, and otherwise its group's.
 pub spec fn is_laid_over(own: Settings, inherited: Settings, desired: Settings) -> Bool {
-  every name: Text {
+  every name: SettingName {
     desired.get(name) == if own.has(name) { own.get(name) } else { inherited.get(name) }
   }
 }

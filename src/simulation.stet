@@ -9,6 +9,7 @@ import ./network { Faults }
 import ./rules
 import ./settings { Change }
 import ./tally { Tally }
+import ./wording { SettingName }
 import ./world { Action, Effect, GroupId, SensorId, World }
 
 part settling
@@ -220,7 +221,7 @@ fn Simulation.cause(edit self, trouble: Trouble) {
 }
 
 fn random_change(edit rng: Rng) -> Change {
-  names: List<Text> = ["gain", "rate", "threshold"]
+  names: List<SettingName> = ["gain", "rate", "threshold"]
   name = names[rng.below(names.size)]
   if network.happens(edit rng, 10) { return :clear(Set.of([name])) }
   :set(Map.of_pairs([(name, "{rng.between(1, 99)}")]))
@@ -228,7 +229,7 @@ fn random_change(edit rng: Rng) -> Change {
 
 // A device soon has its own value for most of its three settings, so groups have two more.
 fn random_group_change(edit rng: Rng) -> Change {
-  choices: List<Text> = ["gain", "rate", "threshold", "low", "high"]
+  choices: List<SettingName> = ["gain", "rate", "threshold", "low", "high"]
   count = rng.between(1, 3)
   names = rng.sample(choices, count)
   if network.happens(edit rng, 10) { return :clear(Set.of(names)) }
