@@ -33,6 +33,7 @@ that would break a rule below, so the rule wins. Its own settings are restored i
 10. **After an undo, the device's own settings are exactly what they were before the change,** and no
     other device or group is touched.
 11. **Once I've undone a change, the server doesn't send it out.**
+12. **A bad line changes nothing.**
 
 ## Other rules
 - A device may draw 64 random bits when it boots, even after a reset.

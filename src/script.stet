@@ -49,7 +49,7 @@ pub fn Player.play(edit self, line: [u8]) -> Text uses nothing {
       @targets[name] = :group(@world.add_group(name))
       ""
     }
-    ["set", name, _, _, ..] => @change(name, parse_set(words[2..]))
+    ["set", name, _, ..] => @change(name, parse_set(words[2..]))
     ["clear", name, _, ..] => @change(name, parse_clear(words[2..]))
     ["undo", name] => @act(name, :undo)
     ["assign", name, group] => @act(name, :move(@group_id(group)))
@@ -73,7 +73,9 @@ pub fn Player.play(edit self, line: [u8]) -> Text uses nothing {
 fn parse_set(words: [Str]) -> Change {
   var values: Settings = Map()
   for pair in words.chunks(2) {
-    [name, value] = pair else fail Problem.unknown_command
+    // The name comes first, since a flaw in it often explains why there's no value.
+    name = wording.parse_name(pair[0])
+    value = wording.parse_value(pair.get(1) else fail Problem.unknown_command)
     if values.has(name) { fail Problem.named_twice }
     values[name] = value
   }
@@ -83,8 +85,8 @@ fn parse_set(words: [Str]) -> Change {
 
 fn parse_clear(words: [Str]) -> Change {
   var names = Set<SettingName>()
-  for name in words {
-    if not names.add(name) { fail Problem.named_twice }
+  for word in words {
+    if not names.add(wording.parse_name(word)) { fail Problem.named_twice }
   }
 
   :clear(names)

@@ -8,12 +8,22 @@ pub table Flaw     | message: LogLine {
   comment_as_value | "a value can't be `#` alone; a comment needs a line of its own"
 }
 
-pub fn flaw_in_name(word: Str) -> Flaw? {
+pub fn parse_name(word: Str) -> SettingName {
+  if flaw_in_name(word) is some(flaw) { fail flaw }
+  word
+}
+
+pub fn parse_value(word: Str) -> SettingValue {
+  if flaw_in_value(word) is some(flaw) { fail flaw }
+  word
+}
+
+fn flaw_in_name(word: Str) -> Flaw? {
   if word.starts_with("#") { return :comment_as_name }
   none
 }
 
-pub fn flaw_in_value(word: Str) -> Flaw? {
+fn flaw_in_value(word: Str) -> Flaw? {
   if word == "#" { return :comment_as_value }
   none
 }
