@@ -240,6 +240,50 @@ test "a comment at the end of a change makes a bad line" with scenarios {
   expect_bad_line("device a\nset a high 8 low 2\nsync a\n{line}\n", stdout, 4, why)
 }
 
+test "`=` in a name makes a bad line, but `=`, `#` and quotes can be inside a value"
+    with scenarios {
+  line = each("set a high=6 low=3", "set a high=6", "set a x=1 2", "clear a slot#=4")
+  input = """
+    device a
+    set a colour #ff0000 key YWJj== size 12" slot# 4
+    wake a
+    deliver a #1
+    show
+    {line}
+
+    """
+  stdout = """
+    a: operator sets colour=#ff0000 key=YWJj== size=12" slot#=4: wants v1 [colour=#ff0000 key=YWJj== size=12" slot#=4]
+    a: wakes; sends #1 hello(99ec5f36cb75f2b4)
+    a: delivery of #1 hello(99ec5f36cb75f2b4): server issues an epoch; sends #2 welcome(99ec5f36cb75f2b4, epoch 1)
+    device  power  in sync  desired  reported  running
+    a       awake  no       v1       nothing   v0 []
+
+    """
+  why = "a setting's name can't hold `=`; put a space between it and its value"
+  expect_bad_line(input, stdout, 6, why)
+}
+
+test "a word that starts with a quote makes a bad line" with scenarios {
+  line = each(`set a label "big cold room"`, "set a 'my label' big cold", "clear a “label”")
+  expect_bad_line(
+    "device a\nset a label cold\n{line}\n",
+    "a: operator sets label=cold: wants v1 [label=cold]\n",
+    3,
+    "a setting's name or value can't start with a quote; each is one word",
+  )
+}
+
+test "a no-break space in a change makes a bad line" with scenarios {
+  line = each("set a high\u{a0}6 low\u{a0}3", "set a high\u{a0}6", "set a high 6\u{a0}")
+  expect_bad_line(
+    "device a\nset a high 8 low 2\n{line}\n",
+    "a: operator sets high=8 low=2: wants v1 [high=8 low=2]\n",
+    3,
+    "a setting's name or value can't hold white space, such as a no-break space",
+  )
+}
+
 test "an undo can't name a group or a setting" with scenarios {
   with_tool(() => {
     expect run_command("play", input: "device a\ngroup cold\nset cold low 2\nundo cold\n")
