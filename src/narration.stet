@@ -2,7 +2,8 @@
 import printf
 import unicode
 import ./link { Link, Message, Serial }
-import ./protocol { Config, Report, Settings }
+import ./printing { settings_text }
+import ./protocol { Config, Report }
 import ./settings { Change }
 import ./world { Action, Effect, GroupEffect, GroupId, Obstacle, Outcome, Sensor, SensorId, World }
 
@@ -153,9 +154,4 @@ fn report_text(report: Report) -> Text { "epoch {report.epoch}, v{report.config.
 
 fn config_text(config: Config) -> Text {
   "v{config.version} {settings_text(config.settings.value)}"
-}
-
-fn settings_text(values: Settings) -> Text {
-  pairs = values.keys().sorted().map(name => "{name}={values[name]}")
-  "[{pairs.join(" ")}]"
 }
