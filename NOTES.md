@@ -34,6 +34,7 @@ that would break a rule below, so the rule wins. Its own settings are restored i
     other device or group is touched.
 11. **Once I've undone a change, the server doesn't send it out.**
 12. **A bad line changes nothing.**
+13. **Two different sets of settings without control characters never print alike.**
 
 ## Other rules
 - A device may draw 64 random bits when it boots, even after a reset.

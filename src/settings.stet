@@ -10,8 +10,28 @@ pub fn Change.applied_to(self, before: Settings) -> Frozen<Settings> {
 
   var after = copy before
   match self {
-    :set(values) => for name, value in values { after[name] = value }
-    :clear(names) => for name in names { _ = after.swap_remove(name) }
+    :set(values) => for name, value in values {
+      invariant every other: SettingName {
+        if values.has(other) and not _rest.has(other) {
+          after.get(other) == values.get(other)
+        } else {
+          after.get(other) == before.get(other)
+        }
+      }
+
+      after[name] = value
+    }
+    :clear(names) => for name in names {
+      invariant every other: SettingName {
+        if names.has(other) and not _rest.has(other) {
+          not after.has(other)
+        } else {
+          after.get(other) == before.get(other)
+        }
+      }
+
+      _ = after.swap_remove(name)
+    }
   }
 
   Frozen.of(after)
