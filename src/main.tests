@@ -284,6 +284,20 @@ test "a no-break space in a change makes a bad line" with scenarios {
   )
 }
 
+const text_after_cr = "there's text after a CR; a line has to end in LF or CR LF"
+
+test "text after a CR makes a bad line, even in a comment" with scenarios {
+  (input, stdout, line_number): (Str, Str, Int) = each(
+    ("# a script\rdevice a\rset a high 8\r", "", 1),
+    (
+      "device a\r\nset a high 8\r\n# lower it\rset a high 6\rshow\r\n",
+      "a: operator sets high=8: wants v1 [high=8]\n",
+      3,
+    ),
+  )
+  expect_bad_line(input, stdout, line_number, text_after_cr)
+}
+
 test "an undo can't name a group or a setting" with scenarios {
   with_tool(() => {
     expect run_command("play", input: "device a\ngroup cold\nset cold low 2\nundo cold\n")
