@@ -298,6 +298,24 @@ test "text after a CR makes a bad line, even in a comment" with scenarios {
   expect_bad_line(input, stdout, line_number, text_after_cr)
 }
 
+test "however its lines end, a script does all that it says, or stops where two run together"
+    with scenarios {
+  kinds: List<Str> = ["", "# note", "set a high 8", "clear a low"]
+  endings: List<Str> = ["\n", "\r\n", "\r", "\r\r\n", "\r \n"]
+  (first, first_end) = (each(kinds), each(endings))
+  (second, second_end) = (each(kinds), each("\n", "\r\n", "\r", ""))
+  with_tool(() => {
+    expected = if first_end == "\r" and second != "" {
+      CommandResult { exit_code: 2, stderr: "reconcile: line 2: {text_after_cr}\n" }
+    } else {
+      CommandResult { stdout: run_command("play", input: "device a\n{first}\n{second}\n").stdout }
+    }
+
+    expect run_command("play", input: "device a\n{first}{first_end}{second}{second_end}")
+      == expected
+  })
+}
+
 test "an undo can't name a group or a setting" with scenarios {
   with_tool(() => {
     expect run_command("play", input: "device a\ngroup cold\nset cold low 2\nundo cold\n")
