@@ -72,5 +72,7 @@ that would break a rule below, so the rule wins. Its own settings are restored i
 - In `play`, crashing a device that's down fails, but `crash server` never does. Any node can be
   restarted while it's up.
 - A control character in a script's names or values is printed as U+FFFD.
+- A CR with only spaces, tabs or more CRs after it on its line is harmless, and so is one that ends
+  the file.
 - `play` stops at the first bad line, after printing what the earlier lines did. A line that's bad
   is so even while the server is down.

@@ -10,6 +10,7 @@ import ./world { Action, Effect, GroupId, SensorId, World }
 
 pub table Problem | message: LogLine {
   not_utf8        | "the line isn't UTF-8"
+  text_after_cr   | "there's text after a CR; a line has to end in LF or CR LF"
   unknown_command | "unknown command, or the wrong number of words"
   unknown_device  | "no such device; add it with `device NAME`"
   unknown_group   | "no such group; add it with `group NAME`"
@@ -35,6 +36,7 @@ pub fn Player.play(edit self, line: [u8]) -> Text uses nothing {
   claim if fails { identical(self, old self) }
 
   text = line.utf8() else fail Problem.not_utf8
+  if text.trim_end().has('\r') { fail Problem.text_after_cr }
   if text.is_blank() or text.trim().starts_with("#") { return "" }
 
   words = text.words().list()
