@@ -11,7 +11,7 @@ a: sleeps
 a: operator sets high=80: wants v2 [high=80 low=2]
 cold: has [high=8 low=2], confirmed by 0 of 1
 a: awaits v2 [high=80 low=2], own [high=80]
-a: operator undoes its last change: wants v1 [high=8 low=2]
+a: operator undoes its last change (set high=80): wants v1 [high=8 low=2]
 cold: has [high=8 low=2], confirmed by 1 of 1
 a: confirmed v1 [high=8 low=2], own []
 device  power   in sync  desired  reported     running

@@ -2,10 +2,10 @@ a: operator undoes its last change: fails, there is nothing to undo
 a: operator sets low=1 high=9: wants v1 [high=9 low=1]
 a: operator sets high=90 rate=5: wants v2 [high=90 low=1 rate=5]
 b: operator sets rate=7: wants v1 [rate=7]
-a: operator undoes its last change: wants v1 [high=9 low=1]
+a: operator undoes its last change (set high=90 rate=5): wants v1 [high=9 low=1]
 a: operator undoes its last change: fails, there is nothing to undo
 a: operator clears low high: wants v2 []
-a: operator undoes its last change: wants v1 [high=9 low=1]
+a: operator undoes its last change (clear low high): wants v1 [high=9 low=1]
 a: operator sets rate=6: wants v2 [high=9 low=1 rate=6]
 a: wakes; sends #1 hello(99ec5f36cb75f2b4)
 a: delivery of #1 hello(99ec5f36cb75f2b4): server issues an epoch; sends #2 welcome(99ec5f36cb75f2b4, epoch 1)

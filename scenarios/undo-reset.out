@@ -8,7 +8,7 @@ a: delivery of #5 report(epoch 1, v1): server records it
 a: sleeps
 a: operator sets rate=50: wants v2 [rate=50]
 a: is factory reset; sends #6 hello(bf6e1f784956452a)
-a: operator undoes its last change: wants v1 [rate=5]
+a: operator undoes its last change (set rate=50): wants v1 [rate=5]
 a: wakes; sends #7 hello(bf6e1f784956452a)
 a: delivery of #7 hello(bf6e1f784956452a): server issues an epoch; sends #8 welcome(bf6e1f784956452a, epoch 2)
 a: delivery of #8 welcome(bf6e1f784956452a, epoch 2): device joins; sends #9 report(epoch 2, v0)

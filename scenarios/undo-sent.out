@@ -8,7 +8,7 @@ a: delivery of #5 report(epoch 1, v1): server records it
 a: sleeps
 a: operator sets high=80: wants v2 [high=80]
 a: delivery of #5 report(epoch 1, v1): server knew that; sends #6 update(epoch 1, v2)
-a: operator undoes its last change: wants v3 [high=8]
+a: operator undoes its last change (set high=80): wants v3 [high=8]; the change was already sent
 a: wakes; sends #7 report(epoch 1, v1)
 a: delivery of #6 update(epoch 1, v2): device applies it; sends #8 report(epoch 1, v2)
 a: delivery of #8 report(epoch 1, v2): server records it; sends #9 update(epoch 1, v3)

@@ -6,7 +6,7 @@ b: operator undoes its last change: fails, the server is down
 a: operator sets rate=500: fails, the server is down
 server: restarts
 a: crashes
-a: operator undoes its last change: wants v1 [rate=5]
+a: operator undoes its last change (set rate=50): wants v1 [rate=5]
 a: restarts; sends #1 hello(1a5f849d4933e6e0)
 a: wakes; sends #2 hello(1a5f849d4933e6e0)
 a: delivery of #2 hello(1a5f849d4933e6e0): server issues an epoch; sends #3 welcome(1a5f849d4933e6e0, epoch 1)

@@ -20,6 +20,8 @@ test "each sample scenario prints what its .out file says" with scenarios {
     "undo-reset",
     "undo-sent",
     "undo-uncovers",
+    "undo-names",
+    "undo-warns",
   )
   with_tool(() => {
     for (file, contents) in scenario_files { scenarios.write_file("./{file}", contents) }
