@@ -31,13 +31,14 @@ data ModelDevice {
   versions: List<Values> = [blank],
   newest_run: Int = 0,
   own_before: Values? = none,  // This is none if there's nothing to undo.
+  last_change: Text = "",      // As it was typed.
   sent: Set<Int> = Set(),      // The versions that were seen on the network.
 }
 
 data Model { devices: List<ModelDevice>, groups: List<Values> }
 
-// Returns the edit's line of script, and what's printed of it. It's none if it names no setting.
-fn Edit.words(self, target: Str) -> (Text, Text)? {
+// As in "set low=1 high=0". The settings aren't in the order that they're printed in brackets.
+fn Edit.typed(self) -> Text {
   var named = List<Text>()
   for setting in Setting.all.reversed() {
     match self {
@@ -48,10 +49,15 @@ fn Edit.words(self, target: Str) -> (Text, Text)? {
     }
   }
 
-  if named.is_empty() { return none }
   verb = if self is :set(_, _, _) { "set" } else { "clear" }
-  typed = named.join(" ")
-  ("{verb} {target} {typed.replace("=", " ")}", "{target}: operator {verb}s {typed}")
+  "{verb} {named.join(" ")}".trim_end()
+}
+
+// Returns the edit's line of script, and what's printed of it. It's none if it names no setting.
+fn Edit.words(self, target: Str) -> (Text, Text)? {
+  typed = @typed()
+  (verb, some(named)) = typed.cut(' ') else return none
+  ("{verb} {target} {named.replace("=", " ")}", "{target}: operator {verb}s {named}")
 }
 
 fn Edit.apply(self, edit values: Values) {
@@ -90,24 +96,28 @@ fn Model.accept(edit self, step: Step) -> Text {
   match step {
     :edit_device(name, change) => {
       @devices[Int(name)].own_before = @devices[Int(name)].own
+      @devices[Int(name)].last_change = change.typed()
       change.apply(edit @devices[Int(name)].own)
-      @rework(name, true)
+      ": {@rework(name, true)}"
     }
     :undo(name) => {
       edit device = @devices[Int(name)]
-      device.own = device.own_before.take() else return "fails, there is nothing to undo"
-      if not device.sent.has(device.versions.size - 1) { _ = device.versions.pop() }
-      @rework(name, false).trim_prefix("still ")
+      device.own = device.own_before.take() else return ": fails, there is nothing to undo"
+      was_sent = device.sent.has(device.versions.size - 1)
+      if not was_sent { _ = device.versions.pop() }
+      wants = @rework(name, false).trim_prefix("still ")
+      warning = if was_sent { "; the change was already sent" } else { "" }
+      " ({@devices[Int(name)].last_change}): {wants}{warning}"
     }
     :edit_group(group, change) => {
       change.apply(edit @groups[Int(group)])
-      var text = "has {brackets(@groups[Int(group)])}"
+      var text = ": has {brackets(@groups[Int(group)])}"
       for name in @members(group) { text.add("\n{name.name}: {@rework(name, false)}") }
       text
     }
     :move(name, group) => {
       @devices[Int(name)].group = group
-      @rework(name, false)
+      ": {@rework(name, false)}"
     }
     else => panic("only the operator's steps are accepted")
   }
@@ -181,8 +191,8 @@ fn expect_same_as_model(steps: [Step]) {
   var is_down = false
   for step in steps {
     if step.order() is some((line, words)) {
-      outcome = if is_down { "fails, the server is down" } else { model.accept(step) }
-      expect player.play(line) == "{words}: {outcome}\n"
+      outcome = if is_down { ": fails, the server is down" } else { model.accept(step) }
+      expect player.play(line) == "{words}{outcome}\n"
     } else {
       _ = player.play(step.trouble(player.world))
     }
