@@ -1,19 +1,11 @@
 # Notes
 
 ## Open questions
-The ticket says that after an undo a device wants the version that it wanted before. In two cases
-that would break a rule below, so the rule wins. Its own settings are restored in both.
-
-1. **Is a new version right, once the server has sent the mistake?** The sensor may be running v2, or
-   get it late, and the server can't tell. Going back to v1, or making a second v2, would break rules
-   1 and 6. So the undo wants the old settings as v3, or stays at v2 if they're the same as v2's.
-   That's so even for a sleeping sensor, if a late report drew the update. An update that has left
-   can't be recalled, so the sensor may still apply it, until v3 arrives. The alternative is to
-   refuse such an undo.
-2. **Should an undo uncover what the group has now?** After `set a high 80`, a move or
-   `set cold high 6` may give `a` no new version, so the change can still be undone. But v1 has
-   high=8, which would break rule 8. So it wants high=6 as v2, as if the mistake had never been
-   typed, or as v3 if the mistake was sent.
+1. **Which characters count as control characters in rule 13?** I took them to be all that are unsafe
+   to print. Besides Unicode's controls, those are the marks that change the direction of text, and
+   the private code points U+10FE80 to U+10FEFF. Each is printed as U+FFFD, except that the table of
+   `show` leaves out U+061C, U+200E and U+200F. Any other character is printed as it is, even if it's
+   invisible, like U+200B, or looks like another. The alternative is to refuse them all in a setting.
 
 ## Rules that must always hold
 1. **My sensor never goes back to an older version,** however it's moved between groups. A reset
@@ -35,6 +27,7 @@ that would break a rule below, so the rule wins. Its own settings are restored i
 11. **Once I've undone a change, the server doesn't send it out.**
 12. **A bad line changes nothing.**
 13. **Two different sets of settings without control characters never print alike.**
+14. **An undo names the very change that it took back, and warns me exactly when that change was sent.**
 
 ## Other rules
 - A device may draw 64 random bits when it boots, even after a reset.
@@ -44,6 +37,8 @@ that would break a rule below, so the rule wins. Its own settings are restored i
 - A change or a move is refused whole while the server is down, and isn't tried again.
 - A change to a device always makes one new version, even if it sets a value that was already there.
   A group's change or a move makes one only for a device whose desired settings come out different.
+- Undoing a change that was sent makes a new version, or stays at the change's if the settings come
+  out the same. It warns either way, and even if the sensor slept while a late report drew the update.
 - An accepted undo always prints "wants", and never "still wants", even if the version stays.
 - A `set` or `clear` that altered no value is still the last change, and is the one that's undone.
 - A member is "confirmed" when the server holds a report from it with the desired version, whatever

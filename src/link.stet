@@ -2,7 +2,7 @@
 // network: it may deliver any message in flight, at any time, any number of times, or never.
 import ./device { Device }
 import ./protocol { Config, Epoch, Nonce, Report, Settings, ToDevice, ToServer }
-import ./server { Twin }
+import ./server { Twin, Undone }
 import ./settings { Change }
 
 pub type Message = to_server(ToServer) | to_device(ToDevice)
@@ -220,7 +220,7 @@ pub fn Link.inherit(edit self, inherited: Frozen<Settings>) -> Bool {
   true
 }
 
-pub fn Link.undo(edit self, inherited: Frozen<Settings>) {
+pub fn Link.undo(edit self, inherited: Frozen<Settings>) -> ignorable Undone {
   // Rule 5: an undo takes back no version but the last.
   claim every version in 0..(old @twin).desired.version {
     identical(@asked_for.get(version), (old @asked_for).get(version))
@@ -229,8 +229,9 @@ pub fn Link.undo(edit self, inherited: Frozen<Settings>) {
   claim @follows(inherited.value)
   claim identical(@device, old @device) and identical(@twin.reported, (old @twin).reported)
 
-  @twin.undo(inherited)
+  undone = @twin.undo(inherited)
   @asked_for = proof_only(@asked_for[..@twin.desired.version] + [@twin.desired])
+  undone
 }
 
 // For its claim alone: a mistake that's undone at once costs the device no version, and so no

@@ -12,7 +12,11 @@ pub fn event(world: World, id: SensorId, action: Action, effect: Effect) -> Text
   sensor = world.sensors[id]
   var line = "{sensor.name}: {action_text(world, sensor.link, action)}"
   match effect.outcome {
-    :done if action is :undo => line.add(": wants {config_text(sensor.link.twin.desired)}")
+    :undid(undone) => {
+      (verb, named) = change_words(undone.change)
+      line.add(" ({verb} {named}): wants {config_text(sensor.link.twin.desired)}")
+      if undone.was_sent { line.add("; the change was already sent") }
+    }
     :done => if action is :change(_) | :move(_) {
       line.add(": {wants_text(sensor, effect.is_new_version)}")
     }
@@ -108,9 +112,15 @@ fn action_text(world: World, pair: Link, action: Action) -> Text {
 }
 
 fn change_text(change: Change) -> Text {
+  (verb, named) = change_words(change)
+  "operator {verb}s {named}"
+}
+
+// The verb, and the settings in the order that they were typed.
+fn change_words(change: Change) -> (Text, Text) {
   match change {
-    :set(values) => "operator sets {values.map((name, value) => "{name}={value}").join(" ")}"
-    :clear(names) => "operator clears {names.keys().join(" ")}"
+    :set(values) => ("set", values.map((name, value) => "{name}={value}").join(" "))
+    :clear(names) => ("clear", names.keys().join(" "))
   }
 }
 

@@ -13,8 +13,11 @@ pub type Twin {
   pub readonly before_change: Snapshot? = none,  // This is none if there's nothing to undo.
 }
 
-// What a change to a device replaced.
-pub data Snapshot { own: Frozen<Settings>, desired: Config }
+// A change to a device, and what it replaced.
+pub data Snapshot { change: Change, own: Frozen<Settings>, desired: Config }
+
+// The change that an undo took back, and whether any update had carried the version that it made.
+pub data Undone { change: Change, was_sent: Bool }
 
 // What the server did with a message.
 pub type Outcome = welcomed | recorded | nothing_new | stale
@@ -23,7 +26,7 @@ pub fn Twin.new() -> Twin { Twin {} }
 
 // Changes the device's own settings, which always makes one version. `inherited` is its group's.
 pub fn Twin.change(edit self, change: Change, inherited: Frozen<Settings>) {
-  @before_change = Snapshot { own: @own, desired: @desired }
+  @before_change = Snapshot { change, own: @own, desired: @desired }
   @own = change.applied_to(@own.value)
   @desired = Config { version: @desired.version + 1, settings: settings.lay_over(@own, inherited) }
 }
@@ -39,16 +42,18 @@ pub fn Twin.inherit(edit self, inherited: Frozen<Settings>) -> Bool {
 }
 
 // Takes back the last change to the device's own settings.
-pub fn Twin.undo(edit self, inherited: Frozen<Settings>) {
+pub fn Twin.undo(edit self, inherited: Frozen<Settings>) -> ignorable Undone {
   before = @before_change.take() else panic("there is nothing to undo")
   @own = before.own
 
   // Once a version has been sent, the device may run it, whatever it has reported so far. So that
   // number is used up, and only a higher one can bring the old settings back.
-  if @newest_sent < @desired.version { @desired = before.desired }
+  was_sent = @newest_sent >= @desired.version
+  if not was_sent { @desired = before.desired }
 
   // This makes that higher version. It also uncovers any move or group's change that was hidden.
   _ = @inherit(inherited)
+  Undone { change: before.change, was_sent }
 }
 
 // Whether the server holds a report of the desired version. The device may have been reset since.

@@ -5,6 +5,7 @@ import ./device { Device }
 import ./link { Link, Serial }
 import ./protocol { Nonce, Settings }
 import ./rules
+import ./server { Undone }
 import ./settings { Change }
 
 // A position in `World.sensors`.
@@ -43,7 +44,7 @@ pub type Action =
 // Why an action did nothing.
 pub type Obstacle = server_down | device_asleep | device_down | nothing_to_undo
 
-pub type Outcome = done | handled(link.Outcome) | blocked(Obstacle)
+pub type Outcome = done | undid(Undone) | handled(link.Outcome) | blocked(Obstacle)
 pub data Effect { outcome: Outcome = :done, sent: Serial? = none, is_new_version: Bool = false }
 
 // An accepted change to a group names the members that it made a new version for.
@@ -156,9 +157,12 @@ pub fn World.apply(edit self, id: SensorId, action: Action) -> Effect {
       return Effect { is_new_version: true }
     }
     :undo => {
-      undone = sensor.link.twin.desired.version
-      sensor.link.undo(settings_of(@groups, sensor.group))
-      return Effect { is_new_version: sensor.link.twin.desired.version > undone }
+      version = sensor.link.twin.desired.version
+      undone = sensor.link.undo(settings_of(@groups, sensor.group))
+      return Effect {
+        outcome: :undid(undone),
+        is_new_version: sensor.link.twin.desired.version > version,
+      }
     }
     :move(group) => {
       if sensor.group is some(left) { _ = @groups[left].members.swap_remove(id) }
