@@ -39,6 +39,7 @@
   A group's change or a move makes one only for a device whose desired settings come out different.
 - Undoing a change that was sent makes a new version, or stays at the change's if the settings come
   out the same. It warns either way, and even if the sensor slept while a late report drew the update.
+- A change to a device or a group costs what its present settings call for, however many it once had.
 - An accepted undo always prints "wants", and never "still wants", even if the version stays.
 - A `set` or `clear` that altered no value is still the last change, and is the one that's undone.
 - A member is "confirmed" when the server holds a report from it with the desired version, whatever

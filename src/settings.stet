@@ -34,6 +34,9 @@ pub fn Change.applied_to(self, before: Settings) -> Frozen<Settings> {
     }
   }
 
+  // A copy gets a table as large as the original's, so every later version would pay for the room
+  // that cleared settings left.
+  if after.size < before.size { after.shrink_to_fit() }
   Frozen.of(after)
 }
 
