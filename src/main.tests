@@ -318,6 +318,34 @@ test "however its lines end, a script does all that it says, or stops where two 
   })
 }
 
+test "a server that's down can't crash, and the script goes on to its first bad line"
+    with scenarios {
+  input = """
+    device a
+    group g
+    assign a g
+    crash server
+    crash server
+    restart server
+    set g low 2
+    crash server
+    set g high 8 # limit
+
+    """
+  stdout = """
+    a: operator assigns it to g: still wants v0 []
+    server: crashes
+    server: crashes: fails, the server is down
+    server: restarts
+    g: operator sets low=2: has [low=2]
+    a: wants v1 [low=2]
+    server: crashes
+
+    """
+  why = "a setting's name can't start with `#`; a comment needs a line of its own"
+  expect_bad_line(input, stdout, 9, why)
+}
+
 test "an undo can't name a group or a setting" with scenarios {
   with_tool(() => {
     expect run_command("play", input: "device a\ngroup cold\nset cold low 2\nundo cold\n")
