@@ -318,3 +318,23 @@ test "a change is taken as typed, or is bad, with any short word in any place" {
     }
   }
 }
+
+type Node = a | server
+
+test "any node's crash fails exactly when it's down, and its restart never does" (
+  steps: List<(Node, Bool)>,
+) {
+  var player = player_with_group(true), is_down = [false, false]
+  for (node, is_crash) in steps {
+    if is_crash {
+      kind = if node is :server { "server" } else { "device" }
+      failure = if is_down[Int(node)] { ": fails, the {kind} is down" } else { "" }
+      expect player.play("crash {node.name}") == "{node.name}: crashes{failure}\n"
+    } else {
+      expect player.play("restart {node.name}").trim().cut(';').0 == "{node.name}: restarts"
+    }
+
+    is_down[Int(node)] = is_crash
+    expect is_down == [player.world.sensors[0].power is :down, not player.world.is_server_up]
+  }
+}
