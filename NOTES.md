@@ -65,8 +65,8 @@
   only listen, until the last delayed message has arrived, and have to be in sync still.
 - A device's "past self" is any earlier boot. So after a mere crash, it ignores an old welcome as
   meant for its past self, and the tally counts that even with `--resets 0`.
-- In `play`, crashing a device that's down fails, but `crash server` never does. Any node can be
-  restarted while it's up.
+- In `play`, crashing a device or a server that's down fails, and the script goes on. Any node can
+  be restarted while it's up.
 - A control character in a script's names or values is printed as U+FFFD.
 - A CR with only spaces, tabs or more CRs after it on its line is harmless, and so is one that ends
   the file.

@@ -52,6 +52,9 @@ pub fn server_event(world: World) -> Text {
   if world.is_server_up { "server: restarts" } else { "server: crashes" }
 }
 
+// Describes a crash that found the server down already.
+pub fn failed_server_crash() -> Text { "server: crashes: fails, {obstacle_text(:server_down)}" }
+
 // The time since the start of a run, as in 01:02:03.456.
 pub fn clock(time: Duration) -> Text {
   hours = time / 1h

@@ -116,6 +116,7 @@ fn Player.serial(self, name: Str, number: Str) -> Serial {
 }
 
 fn Player.switch_server(edit self, is_up: Bool) -> Text {
+  if not is_up and not @world.is_server_up { return "{narration.failed_server_crash()}\n" }
   @world.is_server_up = is_up
   "{narration.server_event(@world)}\n"
 }
