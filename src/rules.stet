@@ -91,12 +91,13 @@ spec fn takes_back(was: Link, now: Link) -> Bool {
     }
 }
 
-// Rule 10: the server keeps what the last accepted change replaced, through any crash or reset,
-// until that change is undone or the device is given another version.
+// Rules 10 and 14: the server keeps the last accepted change and what it replaced, through any
+// crash or reset, until that change is undone or the device is given another version.
 pub spec fn remembers_change(was: Link, now: Link, action: Action, effect: Effect) -> Bool {
   kept = now.twin.before_change
-  if is_done(effect) and action is :change(_) {
+  if is_done(effect) and action is :change(change) {
     kept is some(before)
+      and identical(before.change, change)
       and identical(before.own, was.twin.own)
       and identical(before.desired, was.twin.desired)
   } else if (is_done(effect) and action is :undo) or has_new_version(was, now) {
@@ -106,8 +107,29 @@ pub spec fn remembers_change(was: Link, now: Link, action: Action, effect: Effec
   }
 }
 
+// Rule 14: every accepted undo, and nothing else, names the change that the server kept. It says
+// that the change was sent exactly when its version was.
+pub spec fn names_what_it_undid(was: Link, action: Action, effect: Effect) -> Bool {
+  :undid(undone) = effect.outcome else return not (is_done(effect) and action is :undo)
+  action is :undo
+    and was.twin.before_change is some(before)
+    and identical(undone.change, before.change)
+    and undone.was_sent == (was.twin.newest_sent == was.twin.desired.version)
+}
+
+// The harm behind rule 14: without a warning, the device has never run the change's version, and no
+// update that's still on its way can give it that.
+pub spec fn is_safe_unless_warned(was: Link, effect: Effect) -> Bool {
+  if effect.outcome is :undid(undone) and not undone.was_sent {
+    was.newest_run < was.twin.desired.version and every _, message in was.in_flight {
+      if message is :to_device(:update(_, config)) { config.version < was.twin.desired.version }
+    }
+  }
+}
+
 // A version counts as sent from when an update carries it, and no sooner.
 pub spec fn knows_what_it_sent(was: Link, now: Link, effect: Effect) -> Bool {
+  if has_new_version(was, now) and now.twin.newest_sent >= now.twin.desired.version { return false }
   if effect.sent is some(serial)
       and now.in_flight.get(serial) is some(:to_device(:update(_, config))) {
     now.twin.newest_sent == config.version

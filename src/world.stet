@@ -139,6 +139,8 @@ pub fn World.apply(edit self, id: SensorId, action: Action) -> Effect {
   claim rules.holds_last_report(was.link, @sensors[id].link, action, result)
   claim rules.keeps_changes(was.link, @sensors[id].link, action, result)
   claim rules.remembers_change(was.link, @sensors[id].link, action, result)
+  claim rules.names_what_it_undid(was.link, action, result)
+  claim rules.is_safe_unless_warned(was.link, result)
   claim rules.knows_what_it_sent(was.link, @sensors[id].link, result)
   claim result.is_new_version == rules.has_new_version(was.link, @sensors[id].link)
   claim rules.keeps_progress(was.link, @sensors[id].link, action, result)
