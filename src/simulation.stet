@@ -9,7 +9,7 @@ import ./network { Faults }
 import ./rules
 import ./settings { Change }
 import ./tally { Tally }
-import ./wording { SettingName }
+import ./wording { SettingName, SettingValue }
 import ./world { Action, Effect, GroupId, SensorId, World }
 
 part settling
@@ -224,7 +224,7 @@ fn random_change(edit rng: Rng) -> Change {
   names: List<SettingName> = ["gain", "rate", "threshold"]
   name = names[rng.below(names.size)]
   if network.happens(edit rng, 10) { return :clear(Set.of([name])) }
-  :set(Map.of_pairs([(name, "{rng.between(1, 99)}")]))
+  :set(Map.of_pairs([(name, random_value(edit rng))]))
 }
 
 // A device soon has its own value for most of its three settings, so groups have two more.
@@ -233,7 +233,12 @@ fn random_group_change(edit rng: Rng) -> Change {
   count = rng.between(1, 3)
   names = rng.sample(choices, count)
   if network.happens(edit rng, 10) { return :clear(Set.of(names)) }
-  :set(Map.of(names, name => (name, "{rng.between(1, 99)}")))
+  :set(Map.of(names, name => (name, random_value(edit rng))))
+}
+
+fn random_value(edit rng: Rng) -> SettingValue {
+  // allow(slow-guard): it only checks one or two digits.
+  "{rng.between(1, 99)}"
 }
 
 // No group is as likely as any one of them.
