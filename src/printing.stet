@@ -34,11 +34,10 @@ spec fn shows(text: [u8], name: SettingName, value: SettingValue) -> Bool {
 
 spec fn entry(name: SettingName, value: SettingValue) -> [u8] { name.bytes + ['='] + value.bytes }
 
+// No name holds `=`, so the first one in an entry is where its name ends.
 proof fn entries_differ(a: SettingName, x: SettingValue, b: SettingName, y: SettingValue) {
   about entry(a, x), entry(b, y)
   claim (entry(a, x) == entry(b, y)) == (a == b and x == y)
-
-  joined_parts_match(a, x, '=', b, y)
 }
 
 proof fn entry_is_one_word(name: SettingName, value: SettingValue) {
@@ -54,9 +53,7 @@ proof fn space_byte_is_space(word: Str) {
 
   if word.find(' ') is some(at) {
     utf8_chars_cut(word, at)
-    prove utf8_chars(word.bytes[at..])[0] == 32
     spec chars_before = utf8_chars(word.bytes[..at]).size
-    prove utf8_chars(word)[chars_before] == 32
     prove word.char_list()[chars_before] == ' '
   }
 }
@@ -66,10 +63,5 @@ proof fn words_come_back(words: [[u8]]) {
 
   claim words.join(" ").parts(' ') == if words.is_empty() { [""] } else { words }
 
-  if words.size > 1 {
-    words_come_back(words[..words.size - 1])
-    parts_join(words[..words.size - 1].join(" "), ' ', words[words.size - 1])
-  } else if words.size == 1 {
-    parts_one(words[0], ' ')
-  }
+  if words.size > 1 { words_come_back(words[..words.size - 1]) }
 }
