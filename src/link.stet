@@ -71,7 +71,7 @@ pub type Link {
     }
   }
 
-  // Rule 11: the server sends only what it wants at that moment, so never a change that's undone.
+  // Rule 10: the server sends only what it wants at that moment, so never a change that's undone.
   claim every method { @sent_only_desired(old self) }
 
   // A message keeps its number and its contents, and a new one gets a higher number.

@@ -22,7 +22,7 @@ pub fn settings_text(values: Settings) -> Text {
   "[{pairs.join(" ")}]"
 }
 
-// Rule 13.
+// Rule 12.
 pub proof fn never_print_alike(a: Settings, b: Settings) {
   claim if settings_text(a) == settings_text(b) { a == b }
 }

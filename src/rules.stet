@@ -91,7 +91,7 @@ spec fn takes_back(was: Link, now: Link) -> Bool {
     }
 }
 
-// Rules 10 and 14: the server keeps the last accepted change and what it replaced, through any
+// Rule 10: the server keeps the last accepted change and what it replaced, through any
 // crash or reset, until that change is undone or the device is given another version.
 pub spec fn remembers_change(was: Link, now: Link, action: Action, effect: Effect) -> Bool {
   kept = now.twin.before_change
@@ -107,7 +107,7 @@ pub spec fn remembers_change(was: Link, now: Link, action: Action, effect: Effec
   }
 }
 
-// Rule 14: every accepted undo, and nothing else, names the change that the server kept. It says
+// Rule 10: every accepted undo, and nothing else, names the change that the server kept. It says
 // that the change was sent exactly when its version was.
 pub spec fn names_what_it_undid(was: Link, action: Action, effect: Effect) -> Bool {
   :undid(undone) = effect.outcome else return not (is_done(effect) and action is :undo)
@@ -117,7 +117,7 @@ pub spec fn names_what_it_undid(was: Link, action: Action, effect: Effect) -> Bo
     and undone.was_sent == (was.twin.newest_sent == was.twin.desired.version)
 }
 
-// The harm behind rule 14: without a warning, the device has never run the change's version, and no
+// The harm behind rule 10: without a warning, the device has never run the change's version, and no
 // update that's still on its way can give it that.
 pub spec fn is_safe_unless_warned(was: Link, effect: Effect) -> Bool {
   if effect.outcome is :undid(undone) and not undone.was_sent {

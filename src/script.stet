@@ -32,7 +32,7 @@ pub fn Player.new() -> Player { Player { world: World.new(random.new(0)) } }
 
 // Returns the lines to print.
 pub fn Player.play(edit self, line: [u8]) -> Text uses nothing {
-  // Rule 12: a bad line changes nothing.
+  // Rule 11: a bad line changes nothing.
   claim if fails { identical(self, old self) }
 
   text = line.utf8() else fail Problem.not_utf8
