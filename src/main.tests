@@ -6,23 +6,8 @@ const scenario_files = embed "../scenarios/"
 fn with_tool(scene: fn()) { scenarios.run(main, autostart: false, scene) }
 
 test "each sample scenario prints what its .out file says" with scenarios {
-  name = each(
-    "reset",
-    "group-waiting",
-    "group-own",
-    "group-moves",
-    "group-server-down",
-    "group-reset",
-    "undo-asleep",
-    "undo-once",
-    "undo-server-down",
-    "undo-group",
-    "undo-reset",
-    "undo-sent",
-    "undo-uncovers",
-    "undo-names",
-    "undo-warns",
-  )
+  // A script with no .out file fails, and so does an .out file with no script.
+  name = each(Set.of(scenario_files.map(((file, _)) => "{file.cut_last('.').0}")).keys())
   with_tool(() => {
     for (file, contents) in scenario_files { scenarios.write_file("./{file}", contents) }
     expected = scenarios.read_file("./{name}.out") else panic("each script has its output")
