@@ -3,6 +3,7 @@ import server/scenarios { CommandResult, run_command }
 import ./main { with_tool }
 import ./script
 
+const comment_as_name = "a setting's name can't start with `#`; a comment needs a line of its own"
 const text_after_cr = "there's text after a CR; a line has to end in LF or CR LF"
 
 // The script stops at this line, and says why, after printing `stdout`.
@@ -59,52 +60,45 @@ test "a mistake in a script stops it, and names the line" with scenarios {
     ("undo b", :unknown_device),
     ("undo server", :unknown_device),
   )
-  with_tool(() => {
-    expect run_command("play", input: "device a\ngroup cold\n\n{line}\nshow\n")
-      == CommandResult { exit_code: 2, stderr: "reconcile: line 4: {problem.message}\n" }
-  })
+  expect_bad_line("device a\ngroup cold\n\n{line}\nshow\n", "", 4, "{problem.message}")
 }
 
 test "a bad line about a group stops a script, after what the earlier lines printed"
     with scenarios {
-  with_tool(() => {
-    start = "device a\ngroup cold\n"
-    twice = "assign a cold\nshow cold\nset a low 1 high 5\nset cold low 2 high 8 low 3\n"
-    expect run_command("play", input: "{start}{twice}") == CommandResult {
-      exit_code: 2,
-      stdout: """
-        a: operator assigns it to cold: still wants v0 []
-        cold: has [], confirmed by 0 of 1
-        a: awaits v0 [], own []
-        a: operator sets low=1 high=5: wants v1 [high=5 low=1]
+  start = "device a\ngroup cold\n"
+  expect_bad_line(
+    "{start}assign a cold\nshow cold\nset a low 1 high 5\nset cold low 2 high 8 low 3\n",
+    """
+      a: operator assigns it to cold: still wants v0 []
+      cold: has [], confirmed by 0 of 1
+      a: awaits v0 [], own []
+      a: operator sets low=1 high=5: wants v1 [high=5 low=1]
 
-        """,
-      stderr: "reconcile: line 6: a setting is named twice\n",
-    }
-
-    expect run_command("play", input: "{start}set cold low 2\nwake cold\n") == CommandResult {
-      exit_code: 2,
-      stdout: "cold: operator sets low=2: has [low=2]\n",
-      stderr: "reconcile: line 4: that's a group, and this needs a device\n",
-    }
-  })
+      """,
+    6,
+    "a setting is named twice",
+  )
+  expect_bad_line(
+    "{start}set cold low 2\nwake cold\n",
+    "cold: operator sets low=2: has [low=2]\n",
+    4,
+    "that's a group, and this needs a device",
+  )
 }
 
 test "an undo can't name a group or a setting" with scenarios {
-  with_tool(() => {
-    expect run_command("play", input: "device a\ngroup cold\nset cold low 2\nundo cold\n")
-      == CommandResult {
-        exit_code: 2,
-        stdout: "cold: operator sets low=2: has [low=2]\n",
-        stderr: "reconcile: line 4: that's a group, and this needs a device\n",
-      }
-
-    expect run_command("play", input: "device a\nset a rate 5\nundo a rate\n") == CommandResult {
-      exit_code: 2,
-      stdout: "a: operator sets rate=5: wants v1 [rate=5]\n",
-      stderr: "reconcile: line 3: unknown command, or the wrong number of words\n",
-    }
-  })
+  expect_bad_line(
+    "device a\ngroup cold\nset cold low 2\nundo cold\n",
+    "cold: operator sets low=2: has [low=2]\n",
+    4,
+    "that's a group, and this needs a device",
+  )
+  expect_bad_line(
+    "device a\nset a rate 5\nundo a rate\n",
+    "a: operator sets rate=5: wants v1 [rate=5]\n",
+    3,
+    "unknown command, or the wrong number of words",
+  )
 }
 
 test "a server that's down can't crash, and the script goes on to its first bad line"
@@ -131,16 +125,14 @@ test "a server that's down can't crash, and the script goes on to its first bad 
     server: crashes
 
     """
-  why = "a setting's name can't start with `#`; a comment needs a line of its own"
-  expect_bad_line(input, stdout, 9, why)
+  expect_bad_line(input, stdout, 9, comment_as_name)
 }
 
 test "a comment at the end of a change makes a bad line" with scenarios {
-  in_name = "a setting's name can't start with `#`; a comment needs a line of its own"
   (line, why): (Str, Str) = each(
-    ("clear a low # keep high", in_name),
-    ("set a high 8 # limit", in_name),
-    ("set a high 8 #limit", in_name),
+    ("clear a low # keep high", comment_as_name),
+    ("set a high 8 # limit", comment_as_name),
+    ("set a high 8 #limit", comment_as_name),
     ("set a high # limit", "a value can't be `#` alone; a comment needs a line of its own"),
   )
   stdout = """
