@@ -18,6 +18,11 @@ test "a script that's missing or isn't text is refused" with scenarios {
   with_tool(() => {
     expect run_command("play x")
       == CommandResult { exit_code: 2, stderr: "reconcile: \"x\": no such file or folder\n" }
+    expect run_command("play missing.txt") == CommandResult {
+      exit_code: 2,
+      stderr: "reconcile: \"missing.txt\": no such file or folder\n",
+    }
+
     scenarios.write_file("x", [u8(0xff)])
     expect run_command("play x")
       == CommandResult { exit_code: 2, stderr: "reconcile: line 1: the line isn't UTF-8\n" }
@@ -37,6 +42,7 @@ test "a mistake in a script stops it, and names the line" with scenarios {
     ("unassign b", :unknown_device),
     ("assign b cold", :unknown_device),
     ("assign a warm", :unknown_group),
+    ("assign b warm", :unknown_group),
     ("assign a", :unknown_command),
     ("set b rate 1", :unknown_name),
     ("clear server rate", :unknown_name),
@@ -126,6 +132,58 @@ test "a server that's down can't crash, and the script goes on to its first bad 
 
     """
   expect_bad_line(input, stdout, 9, comment_as_name)
+}
+
+test "a message can arrive again and out of order, but not before it's sent" with scenarios {
+  input = """
+    device a
+    set a rate 5
+    wake a
+    deliver a 1
+    deliver a 1
+    deliver a 3
+    deliver a 2
+    deliver a 4
+    deliver a 4
+    deliver a 6
+    deliver a 5
+    deliver a 7
+    deliver a 4
+    deliver a 7
+    show
+    deliver a 8
+
+    """
+  stdout = """
+    a: operator sets rate=5: wants v1 [rate=5]
+    a: wakes; sends #1 hello(99ec5f36cb75f2b4)
+    a: delivery of #1 hello(99ec5f36cb75f2b4): server issues an epoch; sends #2 welcome(99ec5f36cb75f2b4, epoch 1)
+    a: delivery of #1 hello(99ec5f36cb75f2b4): server issues an epoch; sends #3 welcome(99ec5f36cb75f2b4, epoch 2)
+    a: delivery of #3 welcome(99ec5f36cb75f2b4, epoch 2): device joins; sends #4 report(epoch 2, v0)
+    a: delivery of #2 welcome(99ec5f36cb75f2b4, epoch 1): device ignores it as nothing new
+    a: delivery of #4 report(epoch 2, v0): server records it; sends #5 update(epoch 2, v1)
+    a: delivery of #4 report(epoch 2, v0): server knew that; sends #6 update(epoch 2, v1)
+    a: delivery of #6 update(epoch 2, v1): device applies it; sends #7 report(epoch 2, v1)
+    a: delivery of #5 update(epoch 2, v1): device ignores it as nothing new
+    a: delivery of #7 report(epoch 2, v1): server records it
+    a: delivery of #4 report(epoch 2, v0): server ignores it as stale
+    a: delivery of #7 report(epoch 2, v1): server knew that
+    device  power  in sync  desired  reported     running
+    a       awake  yes      v1       epoch 2, v1  v1 [rate=5]
+
+    """
+  expect_bad_line(input, stdout, 16, "no such message has been sent for that device")
+}
+
+test "control characters and the value `#limit` are good, but a group named `server` isn't"
+    with scenarios {
+  input = "device a\nset a bell x\u{7} mark \u{202e}1 high #limit\nundo a\ngroup server\n"
+  stdout = """
+    a: operator sets bell=x\u{fffd} mark=\u{fffd}1 high=#limit: wants v1 [bell=x\u{fffd} high=#limit mark=\u{fffd}1]
+    a: operator undoes its last change (set bell=x\u{fffd} mark=\u{fffd}1 high=#limit): wants v0 []
+
+    """
+  expect_bad_line(input, stdout, 4, "that name is taken")
 }
 
 test "a comment at the end of a change makes a bad line" with scenarios {

@@ -55,3 +55,76 @@ test "a seed prints exactly this run, which --moves leaves alone if there are no
       == CommandResult { stdout: expected }
   })
 }
+
+test "a seed prints exactly this trace, whose server is down until the network settles"
+    with scenarios {
+  command = "run --seed 1 --devices 2 --groups 2 --duration 20s --changes 200 --moves 200"
+    + " --crashes 120 --resets 100 --max-delay 5s --trace"
+  expected = """
+    00:00:03.931 group2: operator clears threshold rate: has []
+    00:00:03.931 sensor2: still wants v0 []
+    00:00:04.805 server: crashes
+    00:00:05.187 sensor1: operator assigns it to group1: fails, the server is down
+    00:00:08.126 sensor1: operator sets gain=17: fails, the server is down
+    00:00:09.235 sensor2: operator sets gain=79: fails, the server is down
+    00:00:14.292 sensor1: is factory reset; sends #1 hello(92f89756082a4514)
+    00:00:14.780 sensor1: delivery of #1 hello(92f89756082a4514): fails, the server is down
+    00:00:16.292 sensor1: checks in; sends #2 hello(92f89756082a4514)
+    00:00:16.682 sensor1: delivery of #2 hello(92f89756082a4514): fails, the server is down
+    00:00:16.983 sensor2: operator assigns it to group2: fails, the server is down
+    00:00:18.292 sensor1: checks in; sends #3 hello(92f89756082a4514)
+    00:00:18.292 sensor1: #3 is lost
+    00:00:20.000 network: settles
+    00:00:20.000 server: restarts
+    00:00:20.000 sensor1: checks in; sends #4 hello(92f89756082a4514)
+    00:00:20.000 sensor2: wakes; sends #1 hello(853b559647364cea)
+    00:00:20.267 sensor1: delivery of #4 hello(92f89756082a4514): server issues an epoch; sends #5 welcome(92f89756082a4514, epoch 1)
+    00:00:20.394 sensor2: delivery of #1 hello(853b559647364cea): server issues an epoch; sends #2 welcome(853b559647364cea, epoch 1)
+    00:00:20.452 sensor2: delivery of #2 welcome(853b559647364cea, epoch 1): device joins; sends #3 report(epoch 1, v0)
+    00:00:20.678 sensor1: delivery of #5 welcome(92f89756082a4514, epoch 1): device joins; sends #6 report(epoch 1, v0)
+    00:00:20.773 sensor1: delivery of #6 report(epoch 1, v0): server records it
+    00:00:20.808 sensor2: delivery of #3 report(epoch 1, v0): server records it
+    00:00:22.000 sensor1: checks in; sends #7 report(epoch 1, v0)
+    00:00:22.000 sensor2: checks in; sends #4 report(epoch 1, v0)
+    00:00:22.248 sensor2: delivery of #4 report(epoch 1, v0): server knew that
+    00:00:22.268 sensor1: delivery of #7 report(epoch 1, v0): server knew that
+    00:00:24.000 sensor1: checks in; sends #8 report(epoch 1, v0)
+    00:00:24.000 sensor2: checks in; sends #5 report(epoch 1, v0)
+    00:00:24.336 sensor2: delivery of #5 report(epoch 1, v0): server knew that
+    00:00:24.354 sensor1: delivery of #8 report(epoch 1, v0): server knew that
+    00:00:26.000 sensor1: checks in; sends #9 report(epoch 1, v0)
+    00:00:26.000 sensor2: checks in; sends #6 report(epoch 1, v0)
+    00:00:26.295 sensor2: delivery of #6 report(epoch 1, v0): server knew that
+    00:00:26.364 sensor1: delivery of #9 report(epoch 1, v0): server knew that
+    00:00:28.000 sensor1: checks in; sends #10 report(epoch 1, v0)
+    00:00:28.000 sensor2: checks in; sends #7 report(epoch 1, v0)
+    00:00:28.344 sensor2: delivery of #7 report(epoch 1, v0): server knew that
+    00:00:28.411 sensor1: delivery of #10 report(epoch 1, v0): server knew that
+
+    messages sent                              17
+      lost                                      1
+      extra copies                              0
+      copies delayed                            0
+      copies that found a node down             2
+    changes accepted                            0
+    group changes accepted                      1
+    moves accepted                              0
+    changes refused while the server was down   4
+    server crashes                              1
+    device crashes                              0
+    factory resets                              1
+    updates applied                             0
+    messages for a past self, ignored           0
+    stale reports, ignored                      0
+
+    device   power  in sync  desired  reported     running
+    sensor1  awake  yes      v0       epoch 1, v0  v0 []
+    sensor2  awake  yes      v0       epoch 1, v0  v0 []
+
+    Every device was in sync 808ms after the network settled, and stayed so.
+
+    """
+  with_tool(() => {
+    expect run_command(command) == CommandResult { stdout: expected }
+  })
+}
