@@ -5,7 +5,9 @@ import ./link { Link, Message, Serial }
 import ./printing { settings_text }
 import ./protocol { Config, Report }
 import ./settings { Change }
-import ./world { Action, Effect, GroupEffect, GroupId, Obstacle, Outcome, Sensor, SensorId, World }
+import ./world {
+  Action, Effect, GroupEffect, GroupId, Obstacle, Outcome, Sensor, SensorId, ServerAction, World,
+}
 
 // Describes an action that has just been applied to this sensor.
 pub fn event(world: World, id: SensorId, action: Action, effect: Effect) -> Text {
@@ -47,13 +49,15 @@ pub fn group_event(world: World, id: GroupId, change: Change, effect: GroupEffec
   lines.map(line => printf.replace_control_chars(line))
 }
 
-// Describes a crash or a restart that has just happened.
-pub fn server_event(world: World) -> Text {
-  if world.is_server_up { "server: restarts" } else { "server: crashes" }
-}
+// Describes an action that has just been tried on the server, and what stopped it, if anything.
+pub fn server_event(action: ServerAction, obstacle: Obstacle?) -> Text {
+  attempt = match action {
+    :crash => "server: crashes"
+    :restart => "server: restarts"
+  }
 
-// Describes a crash that found the server down already.
-pub fn failed_server_crash() -> Text { "server: crashes: fails, {obstacle_text(:server_down)}" }
+  if obstacle is some(why) { "{attempt}: fails, {obstacle_text(why)}" } else { attempt }
+}
 
 // The time since the start of a run, as in 01:02:03.456.
 pub fn clock(time: Duration) -> Text {

@@ -6,7 +6,7 @@ import ./narration
 import ./protocol { Settings }
 import ./settings { Change }
 import ./wording { SettingName }
-import ./world { Action, Effect, GroupId, SensorId, World }
+import ./world { Action, Effect, GroupId, SensorId, ServerAction, World }
 
 pub table Problem | message: LogLine {
   not_utf8        | "the line isn't UTF-8"
@@ -56,8 +56,8 @@ pub fn Player.play(edit self, line: [u8]) -> Text uses nothing {
     ["undo", name] => @act(name, :undo)
     ["assign", name, group] => @act(name, :move(@group_id(group)))
     ["unassign", name] => @act(name, :move(none))
-    ["crash", "server"] => @switch_server(false)
-    ["restart", "server"] => @switch_server(true)
+    ["crash", "server"] => @act_on_server(:crash)
+    ["restart", "server"] => @act_on_server(:restart)
     ["wake", name] => @act(name, :wake)
     ["sleep", name] => @act(name, :sleep)
     ["crash", name] => @act(name, :crash)
@@ -115,10 +115,9 @@ fn Player.serial(self, name: Str, number: Str) -> Serial {
   serial
 }
 
-fn Player.switch_server(edit self, is_up: Bool) -> Text {
-  if not is_up and not @world.is_server_up { return "{narration.failed_server_crash()}\n" }
-  @world.is_server_up = is_up
-  "{narration.server_event(@world)}\n"
+fn Player.act_on_server(edit self, action: ServerAction) -> Text {
+  obstacle = @world.apply_to_server(action)
+  "{narration.server_event(action, obstacle)}\n"
 }
 
 fn Player.change(edit self, name: Str, change: Change) -> Text {

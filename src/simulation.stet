@@ -10,7 +10,7 @@ import ./rules
 import ./settings { Change }
 import ./tally { Tally }
 import ./wording { SettingName, SettingValue }
-import ./world { Action, Effect, GroupId, SensorId, World }
+import ./world { Action, Effect, GroupId, SensorId, ServerAction, World }
 
 part settling
 
@@ -170,7 +170,7 @@ fn Simulation.handle(edit self, event: Event) {
       @cause(trouble)
       @plan_trouble(trouble)
     }
-    :restart_server => @switch_server(true)
+    :restart_server => @bring_server_up()
     :alarm(id, alarm) => if alarm == @schedules[id].alarm { @ring(id) }
     :arrival(id, serial) => @arrive(id, serial)
     :settle => @settle()
@@ -209,12 +209,15 @@ fn Simulation.cause(edit self, trouble: Trouble) {
     :change_group(id) => @change_group(id, random_group_change(edit @rng))
     :move(id) => _ = @act(id, :move(random_group(edit @rng, @plan.groups)))
     :reset(id) => @rouse(id, :reset)
-    :crash(id) => if @world.sensors[id].power is not :down {
+
+    // A crash that would fail is skipped, so it isn't traced or counted.
+    :crash(id) => if @world.obstacle(id, :crash) is none {
       _ = @act(id, :crash)
       @set_alarm(id, @up_to(max_downtime))
     }
-    :crash_server => if @world.is_server_up {
-      @switch_server(false)
+    :crash_server => if @world.server_obstacle(:crash) is none {
+      @act_on_server(:crash)
+      @tally.server_crashes += 1
       @agenda.schedule(@up_to(max_downtime), :restart_server)
     }
   }
@@ -255,11 +258,14 @@ fn Simulation.change_group(edit self, id: GroupId, change: Change) {
   }
 }
 
-fn Simulation.switch_server(edit self, is_up: Bool) {
-  if @world.is_server_up == is_up { return }
-  @world.is_server_up = is_up
-  if not is_up { @tally.server_crashes += 1 }
-  @note(narration.server_event(@world))
+// Settling and the end of its downtime both do this, and only the first of them restarts it.
+fn Simulation.bring_server_up(edit self) {
+  if not @world.is_server_up { @act_on_server(:restart) }
+}
+
+fn Simulation.act_on_server(edit self, action: ServerAction) {
+  obstacle = @world.apply_to_server(action)
+  @note(narration.server_event(action, obstacle))
 }
 
 // Each device has one alarm, so this replaces any that's set.
@@ -399,7 +405,7 @@ fn Simulation.settle(edit self) {
 
   @is_settled = true
   @note("network: settles")
-  @switch_server(true)
+  @bring_server_up()
   for id in 0..@plan.devices {
     invariant if (old self).is_on_course(:settle) {
       @keeps_timetable()

@@ -1,5 +1,6 @@
 // A server and its devices, any of which may be off. Scripts and random runs both drive this, and
 // can only change a Link through `apply` and `change_group`, so their claims hold for all they do.
+// Whether an action fails is decided here alone, by `obstacle` and `server_obstacle`.
 import random
 import ./device { Device }
 import ./link { Link, Serial }
@@ -41,6 +42,9 @@ pub type Action =
   | deliver(Serial)
   | lose(Serial)
 
+// Something that happens to the server.
+pub type ServerAction = crash | restart
+
 // Why an action did nothing.
 pub type Obstacle = server_down | device_asleep | device_down | nothing_to_undo
 
@@ -56,7 +60,7 @@ pub type World {
 
   // The server saves all that a step alters in one write, before it acts on it. So being down is
   // all that a crash does.
-  pub is_server_up: Bool = true,
+  pub readonly is_server_up: Bool = true,
   nonces: random.Rng,
 }
   // Rule 8: a device's desired settings are exactly its group's, with its own laid over them.
@@ -148,9 +152,7 @@ pub fn World.apply(edit self, id: SensorId, action: Action) -> Effect {
     rules.makes_progress(was.link, @sensors[id].link, action, result)
   }
 
-  if @obstacle(@sensors[id], action) is some(obstacle) {
-    return Effect { outcome: :blocked(obstacle) }
-  }
+  if @obstacle(id, action) is some(obstacle) { return Effect { outcome: :blocked(obstacle) } }
 
   edit sensor = @sensors[id]
   match action {
@@ -191,6 +193,13 @@ pub fn World.apply(edit self, id: SensorId, action: Action) -> Effect {
   }
 
   Effect {}
+}
+
+// Returns what stopped the action, if anything did.
+pub fn World.apply_to_server(edit self, action: ServerAction) -> Obstacle? {
+  obstacle = @server_obstacle(action)
+  if obstacle is none { @is_server_up = action is :restart }
+  obstacle
 }
 
 pub fn World.change_group(edit self, id: GroupId, change: Change) -> GroupEffect {
@@ -256,7 +265,9 @@ fn Sensor.wake(edit self) -> Effect {
   Effect { sent: @link.check_in() }
 }
 
-fn World.obstacle(self, sensor: Sensor, action: Action) -> Obstacle? {
+// What would stop this action on this device, if anything.
+pub fn World.obstacle(self, id: SensorId, action: Action) -> Obstacle? {
+  sensor = @sensors[id]
   at_server: Obstacle? = if @is_server_up { none } else { :server_down }
   at_device: Obstacle? = match sensor.power {
     :awake => none
@@ -275,5 +286,13 @@ fn World.obstacle(self, sensor: Sensor, action: Action) -> Obstacle? {
     :check_in => at_device
     :wake | :sleep | :crash => if sensor.power is :down { :device_down } else { none }
     :restart | :reset | :lose(_) => none
+  }
+}
+
+// The server is like a device in this: it can't crash while it's down, and can always be restarted.
+pub fn World.server_obstacle(self, action: ServerAction) -> Obstacle? {
+  match action {
+    :crash => if @is_server_up { none } else { :server_down }
+    :restart => none
   }
 }

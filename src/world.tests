@@ -34,10 +34,18 @@ test "a restart keeps what the device saved, and a reset wipes it" {
   expect world.sensors[0].link.device.saved is none
 }
 
+test "the server can't crash while it's down, and can always be restarted" {
+  var world = world_with_welcome()
+  expect world.apply_to_server(:restart) is none and world.is_server_up
+  expect world.apply_to_server(:crash) is none and not world.is_server_up
+  expect world.apply_to_server(:crash) == :server_down and not world.is_server_up
+  expect world.apply_to_server(:restart) is none and world.is_server_up
+}
+
 test "a crashed server refuses changes and misses messages, but what it sent still arrives" {
   var world = world_with_welcome()
   twin = world.sensors[0].link.twin
-  world.is_server_up = false
+  _ = world.apply_to_server(:crash)
   expect world.apply(0, each(:change(setting("rate", "1")), :deliver(1))).outcome
     == :blocked(:server_down)
   expect world.sensors[0].link.twin == twin
@@ -61,7 +69,7 @@ test "a move takes a device out of its last group, unless the server is down" {
   expect world.groups[cold].members_in_order() == [0, attic]
   _ = world.apply(0, :move(warm))
   _ = world.apply(attic, :move(none))
-  world.is_server_up = false
+  _ = world.apply_to_server(:crash)
   expect world.apply(0, :move(each(cold, none))).outcome == :blocked(:server_down)
   expect world.groups[cold].members.is_empty() and world.groups[warm].members_in_order() == [0]
 }
@@ -74,7 +82,7 @@ test "a group's change reaches its members and nobody else, or is refused whole"
   _ = world.apply(attic, :change(setting("rate", "9")))
   expect world.change_group(cold, setting("rate", "1")) == :accepted(Set.of([0]))
 
-  world.is_server_up = false
+  _ = world.apply_to_server(:crash)
   expect world.change_group(cold, setting("rate", "2")) == :refused
   expect world.groups[cold].settings.get("rate") == "1"
   wanted = [0, attic, shed].map(id => world.sensors[id].link.twin.desired)
