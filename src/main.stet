@@ -5,7 +5,7 @@ import ./narration
 import ./network { Faults, Percent, Span }
 import ./script
 import ./simulation { DeviceCount, GroupCount, PerHour, Plan, RunLength }
-import ./wording
+import ./setting_syntax
 
 // Rule 7: nothing draws on the real time or on real randomness, not even for a seed.
 claim never uses Clock
@@ -81,7 +81,7 @@ fn play(file: cli.File?) -> u8 {
   } catch e {
     return match e {
       script.Problem(problem) => io.report(2, "reconcile: line {line_number}: {problem.message}")
-      wording.Flaw(flaw) => io.report(2, "reconcile: line {line_number}: {flaw.message}")
+      setting_syntax.Flaw(flaw) => io.report(2, "reconcile: line {line_number}: {flaw.message}")
       io.Error(reason) => io.report(2, "reconcile: {reason}")
     }
   }

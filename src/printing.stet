@@ -1,6 +1,6 @@
 // How settings are printed, and why two different sets of them never print alike.
 import ./protocol { Settings }
-import ./wording { SettingName, SettingValue }
+import ./setting_syntax { SettingName, SettingValue }
 
 // As in [high=8 low=2].
 pub fn settings_text(values: Settings) -> Text {

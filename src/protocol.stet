@@ -9,7 +9,7 @@
 // A life lasts from one factory reset to the next. The nonce shows the device that a welcome was
 // written during this life. The server never issues an epoch twice, so that epoch is higher than
 // any that an earlier life took, and both sides can use it to tell lives apart.
-import ./wording { SettingName, SettingValue }
+import ./setting_syntax { SettingName, SettingValue }
 
 // A random number that a device draws each time it boots.
 pub type Nonce = u64

@@ -5,7 +5,7 @@ import ./link { Serial }
 import ./narration
 import ./protocol { Settings }
 import ./settings { Change }
-import ./wording { SettingName }
+import ./setting_syntax { SettingName }
 import ./world { Action, Effect, GroupId, SensorId, ServerAction, World }
 
 pub table Problem | message: LogLine {
@@ -76,8 +76,8 @@ fn parse_set(words: [Str]) -> Change {
   var values: Settings = Map()
   for pair in words.chunks(2) {
     // The name comes first, since a flaw in it often explains why there's no value.
-    name = wording.parse_name(pair[0])
-    value = wording.parse_value(pair.get(1) else fail Problem.unknown_command)
+    name = setting_syntax.parse_name(pair[0])
+    value = setting_syntax.parse_value(pair.get(1) else fail Problem.unknown_command)
     if values.has(name) { fail Problem.named_twice }
     values[name] = value
   }
@@ -88,7 +88,7 @@ fn parse_set(words: [Str]) -> Change {
 fn parse_clear(words: [Str]) -> Change {
   var names = Set<SettingName>()
   for word in words {
-    if not names.add(wording.parse_name(word)) { fail Problem.named_twice }
+    if not names.add(setting_syntax.parse_name(word)) { fail Problem.named_twice }
   }
 
   :clear(names)

@@ -1,6 +1,6 @@
 // How settings are changed, and how a device's own are combined with its group's.
 import ./protocol { Settings }
-import ./wording { SettingName }
+import ./setting_syntax { SettingName }
 
 // One change, with its settings in the order that they were typed. It can't name one twice.
 pub type Change = set(Settings) | clear(Set<SettingName>)

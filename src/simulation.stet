@@ -9,7 +9,7 @@ import ./network { Faults }
 import ./rules
 import ./settings { Change }
 import ./tally { Tally }
-import ./wording { SettingName, SettingValue }
+import ./setting_syntax { SettingName, SettingValue }
 import ./world { Action, Effect, GroupId, SensorId, ServerAction, World }
 
 part settling
