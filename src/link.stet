@@ -91,8 +91,9 @@ pub type Link {
   claim 0 <= @last_heard <= @last_sent
   claim if @twin.reported is some(held) { @was_reported(held) } else { @last_heard == 0 }
   claim 0 <= @newest_run <= @twin.newest_sent <= @twin.desired.version
-  claim if @twin.before_change is some(before) {
-    before.desired.version == @twin.desired.version - 1 and @was_asked_for(before.desired)
+  claim if @twin.undoable is some(undoable) {
+    undoable.desired_before.version == @twin.desired.version - 1
+      and @was_asked_for(undoable.desired_before)
   }
   claim 0 <= @last_epoch <= @twin.epochs_issued
   claim 0 <= @reset_after <= @last_sent

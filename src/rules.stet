@@ -10,7 +10,7 @@ pub spec fn is_done(effect: Effect) -> Bool { effect.outcome is not :blocked(_) 
 pub spec fn can_happen(action: Action, sensor: Sensor, is_server_up: Bool) -> Bool {
   match action {
     :change(_) | :move(_) => is_server_up
-    :undo => is_server_up and sensor.link.twin.before_change is not none
+    :undo => is_server_up and sensor.link.twin.undoable is not none
     :deliver(serial) if sensor.link.in_flight.get(serial) is some(:to_server(_)) => is_server_up
     :deliver(_) | :check_in => sensor.power is :awake
     :wake | :sleep | :crash => sensor.power is not :down
@@ -79,11 +79,11 @@ pub spec fn keeps_changes(was: Link, now: Link, action: Action, effect: Effect) 
 // Rule 10: an undo restores the own settings. It goes back to the earlier version too, unless the
 // change was sent. From there, it makes one new version if the desired settings differ.
 spec fn takes_back(was: Link, now: Link) -> Bool {
-  before = was.twin.before_change else return false
+  undoable = was.twin.undoable else return false
   is_sent = was.twin.newest_sent == was.twin.desired.version
-  base = if is_sent { was.twin.desired } else { before.desired }
+  base = if is_sent { was.twin.desired } else { undoable.desired_before }
   wants = now.twin.desired
-  identical(now.twin.own, before.own)
+  identical(now.twin.own, undoable.own_before)
     and if wants.settings == base.settings {
       identical(wants, base)
     } else {
@@ -94,16 +94,16 @@ spec fn takes_back(was: Link, now: Link) -> Bool {
 // Rule 10: the server keeps the last accepted change and what it replaced, through any
 // crash or reset, until that change is undone or the device is given another version.
 pub spec fn remembers_change(was: Link, now: Link, action: Action, effect: Effect) -> Bool {
-  kept = now.twin.before_change
+  kept = now.twin.undoable
   if is_done(effect) and action is :change(change) {
-    kept is some(before)
-      and identical(before.change, change)
-      and identical(before.own, was.twin.own)
-      and identical(before.desired, was.twin.desired)
+    kept is some(undoable)
+      and identical(undoable.change, change)
+      and identical(undoable.own_before, was.twin.own)
+      and identical(undoable.desired_before, was.twin.desired)
   } else if (is_done(effect) and action is :undo) or has_new_version(was, now) {
     kept is none
   } else {
-    identical(kept, was.twin.before_change)
+    identical(kept, was.twin.undoable)
   }
 }
 
@@ -112,8 +112,8 @@ pub spec fn remembers_change(was: Link, now: Link, action: Action, effect: Effec
 pub spec fn names_what_it_undid(was: Link, action: Action, effect: Effect) -> Bool {
   :undid(undone) = effect.outcome else return not (is_done(effect) and action is :undo)
   action is :undo
-    and was.twin.before_change is some(before)
-    and identical(undone.change, before.change)
+    and was.twin.undoable is some(undoable)
+    and identical(undone.change, undoable.change)
     and undone.was_sent == (was.twin.newest_sent == was.twin.desired.version)
 }
 
@@ -147,7 +147,7 @@ pub spec fn has_new_version(was: Link, now: Link) -> Bool {
 pub spec fn only_inherits(was: Link, now: Link) -> Bool {
   if now.twin.desired.settings == was.twin.desired.settings { return identical(now, was) }
   now.twin.desired.version == was.twin.desired.version + 1
-    and now.twin.before_change is none
+    and now.twin.undoable is none
     and now.twin.newest_sent == was.twin.newest_sent
     and identical(now.twin.own, was.twin.own)
     and identical(now.twin.reported, was.twin.reported)

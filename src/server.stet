@@ -9,12 +9,12 @@ pub type Twin {
   pub readonly desired: Config = Config.factory(),
   pub readonly reported: Report? = none,
   pub readonly epochs_issued: Int where it >= 0 = 0,
-  pub readonly newest_sent: Version = 0,         // The highest version that any update has carried.
-  pub readonly before_change: Snapshot? = none,  // This is none if there's nothing to undo.
+  pub readonly newest_sent: Version = 0,  // The highest version that any update has carried.
+  pub readonly undoable: UndoableChange? = none,  // This is none if there's nothing to undo.
 }
 
 // A change to a device, and what it replaced.
-pub data Snapshot { change: Change, own: Frozen<Settings>, desired: Config }
+pub data UndoableChange { change: Change, own_before: Frozen<Settings>, desired_before: Config }
 
 // The change that an undo took back, and whether any update had carried the version that it made.
 pub data Undone { change: Change, was_sent: Bool }
@@ -26,7 +26,7 @@ pub fn Twin.new() -> Twin { Twin {} }
 
 // Changes the device's own settings, which always makes one version. `inherited` is its group's.
 pub fn Twin.change(edit self, change: Change, inherited: Frozen<Settings>) {
-  @before_change = Snapshot { change, own: @own, desired: @desired }
+  @undoable = UndoableChange { change, own_before: @own, desired_before: @desired }
   @own = change.applied_to(@own.value)
   @desired = Config { version: @desired.version + 1, settings: settings.lay_over(@own, inherited) }
 }
@@ -37,23 +37,23 @@ pub fn Twin.inherit(edit self, inherited: Frozen<Settings>) -> Bool {
   wanted = settings.lay_over(@own, inherited)
   if wanted == @desired.settings { return false }
   @desired = Config { version: @desired.version + 1, settings: wanted }
-  @before_change = none
+  @undoable = none
   true
 }
 
 // Takes back the last change to the device's own settings.
 pub fn Twin.undo(edit self, inherited: Frozen<Settings>) -> ignorable Undone {
-  before = @before_change.take() else panic("there is nothing to undo")
-  @own = before.own
+  undoable = @undoable.take() else panic("there is nothing to undo")
+  @own = undoable.own_before
 
   // Once a version has been sent, the device may run it, whatever it has reported so far. So that
   // number is used up, and only a higher one can bring the old settings back.
   was_sent = @newest_sent >= @desired.version
-  if not was_sent { @desired = before.desired }
+  if not was_sent { @desired = undoable.desired_before }
 
   // This makes that higher version. It also uncovers any move or group's change that was hidden.
   _ = @inherit(inherited)
-  Undone { change: before.change, was_sent }
+  Undone { change: undoable.change, was_sent }
 }
 
 // Whether the server holds a report of the desired version. The device may have been reset since.

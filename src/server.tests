@@ -69,7 +69,7 @@ test "undoing a change that was never sent frees its version" {
   twin.change(setting("high", "80"), no_group())
   twin.undo(no_group())
   expect twin.desired == config(1) and twin.own == config(1).settings
-  expect twin.before_change is none
+  expect twin.undoable is none
   expect twin.receive(:report(report(1, 1))) == (:recorded, none)
   twin.change(setting("rate", "2"), no_group())
   expect twin.desired == config(2)
@@ -84,7 +84,7 @@ test "undoing a change that was sent makes a new version, though no report shows
   expect twin.receive(:report(report(1, 0))).1 == :update(1, config(2))
   twin.undo(no_group())
   expect twin.desired == Config { ..config(1), version: 3 } and twin.own == config(1).settings
-  expect twin.before_change is none
+  expect twin.undoable is none
 }
 
 test "undoing a sent change costs no version if the settings come out the same" {

@@ -81,7 +81,7 @@ pub fn World.add_sensor(edit self, name: Str) -> SensorId {
   claim result == old @sensors.size and @sensors.size == result + 1
   claim identical(@sensors[..result], old @sensors) and @is_server_up == old @is_server_up
   claim @sensors[result].group is none and @sensors[result].link.twin.own.is_empty()
-  claim @sensors[result].link.twin.before_change is none
+  claim @sensors[result].link.twin.undoable is none
   claim identical(@groups, old @groups)
 
   @sensors.push(Sensor { name, power: :asleep, link: Link.new(@nonces.next()) })
@@ -276,7 +276,7 @@ pub fn World.obstacle(self, id: SensorId, action: Action) -> Obstacle? {
   }
 
   match action {
-    :undo if @is_server_up and sensor.link.twin.before_change is none => :nothing_to_undo
+    :undo if @is_server_up and sensor.link.twin.undoable is none => :nothing_to_undo
     :change(_) | :undo | :move(_) => at_server
     :deliver(serial) => if sensor.link.in_flight[serial] is :to_server(_) {
       at_server
