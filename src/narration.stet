@@ -115,6 +115,7 @@ fn action_text(world: World, pair: Link, action: Action) -> Text {
     :reset => "is factory reset"
     :deliver(serial) => "delivery of {numbered_message(pair, serial)}"
     :lose(serial) => "#{serial} is lost"
+    :forget(serial) => "#{serial} is forgotten"
   }
 }
 

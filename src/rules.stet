@@ -14,7 +14,7 @@ pub spec fn can_happen(action: Action, sensor: Sensor, is_server_up: Bool) -> Bo
     :deliver(serial) if sensor.link.in_flight.get(serial) is some(:to_server(_)) => is_server_up
     :deliver(_) | :check_in => sensor.power is :awake
     :wake | :sleep | :crash => sensor.power is not :down
-    :restart | :reset | :lose(_) => true
+    :restart | :reset | :lose(_) | :forget(_) => true
   }
 }
 
@@ -23,7 +23,7 @@ pub spec fn power_after(action: Action, before: Power) -> Power {
     :wake | :restart | :reset => :awake
     :sleep => :asleep
     :crash => :down
-    :change(_) | :undo | :move(_) | :check_in | :deliver(_) | :lose(_) => before
+    :change(_) | :undo | :move(_) | :check_in | :deliver(_) | :lose(_) | :forget(_) => before
   }
 }
 
@@ -170,18 +170,19 @@ pub spec fn makes_progress(was: Link, now: Link, action: Action, effect: Effect)
       } else {
         now.is_in_sync()
       }
-    :change(_) | :undo | :move(_) | :sleep | :crash | :lose(_) => effect.sent is none
+    :change(_) | :undo | :move(_) | :sleep | :crash | :lose(_) | :forget(_) => effect.sent is none
   }
 }
 
-// Rule 6: only a new version or a reset takes a device out of sync. Besides those, only a restart,
-// the loss of its own message or the undoing of the version that it's for can set an exchange back.
+// Rule 6: only a new version or a reset takes a device out of sync. Besides those, an exchange is
+// only set back by a restart, by losing or forgetting its own message, or by undoing its version.
 pub spec fn keeps_progress(was: Link, now: Link, action: Action, effect: Effect) -> Bool {
   if action is :reset or has_new_version(was, now) { return true }
   if was.is_in_sync() and not now.is_in_sync() { return false }
   if action is :undo and now.twin.desired.version < was.twin.desired.version { return true }
   action is :restart or every serial: Serial {
-    if was.hops_to_sync(serial) > 0 and not (action is :lose(lost) and lost == serial) {
+    if was.hops_to_sync(serial) > 0
+        and not (action is :lose(gone) | :forget(gone) and gone == serial) {
       now.hops_to_sync(serial) == was.hops_to_sync(serial)
         or now.is_nearer(effect.sent, was.hops_to_sync(serial))
     }

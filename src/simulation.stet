@@ -317,6 +317,7 @@ fn Simulation.rouse(edit self, id: SensorId, action: Action) {
   }
 }
 
+// Applies an action, counts it, traces it and sends any message that it gives rise to.
 fn Simulation.act(edit self, id: SensorId, action: Action) -> Effect {
   claim @only_touched(id, old self)
   claim if (old self).starts_catching_up(id, action) {
@@ -392,11 +393,12 @@ fn Simulation.arrive(edit self, id: SensorId, serial: Serial) {
     @last_news_at = @agenda.now
   }
 
-  // Forgetting a message after its last copy keeps a long run's memory flat.
+  // Forgetting a message after its last copy keeps a long run's memory flat. No node sees that, so
+  // it goes round `act`, which would put it in the trace.
   @schedules[id].copies[serial] -= 1
   if @schedules[id].copies[serial] == 0 {
     _ = @schedules[id].copies.swap_remove(serial)
-    _ = @world.apply(id, :lose(serial))
+    _ = @world.apply(id, :forget(serial))
   }
 }
 

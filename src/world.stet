@@ -40,7 +40,8 @@ pub type Action =
   | restart
   | reset
   | deliver(Serial)
-  | lose(Serial)
+  | lose(Serial)    // No copy of the message will ever arrive.
+  | forget(Serial)  // Its last copy has arrived, so it needn't be kept.
 
 // Something that happens to the server.
 pub type ServerAction = crash | restart
@@ -189,7 +190,7 @@ pub fn World.apply(edit self, id: SensorId, action: Action) -> Effect {
       delivery = sensor.link.deliver(serial)
       return Effect { outcome: :handled(delivery.outcome), sent: delivery.reply }
     }
-    :lose(serial) => sensor.link.forget(serial)
+    :lose(serial) | :forget(serial) => sensor.link.forget(serial)
   }
 
   Effect {}
@@ -285,7 +286,7 @@ pub fn World.obstacle(self, id: SensorId, action: Action) -> Obstacle? {
     }
     :check_in => at_device
     :wake | :sleep | :crash => if sensor.power is :down { :device_down } else { none }
-    :restart | :reset | :lose(_) => none
+    :restart | :reset | :lose(_) | :forget(_) => none
   }
 }
 
