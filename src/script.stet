@@ -51,20 +51,20 @@ pub fn Player.play(edit self, line: [u8]) -> Text uses nothing {
       @targets[name] = :group(@world.add_group(name))
       ""
     }
-    ["set", name, _, ..] => @change(name, parse_set(words[2..]))
-    ["clear", name, _, ..] => @change(name, parse_clear(words[2..]))
-    ["undo", name] => @act(name, :undo)
-    ["assign", name, group] => @act(name, :move(@group_id(group)))
-    ["unassign", name] => @act(name, :move(none))
+    ["set", name, _, ..] => @change_device_or_group(name, parse_set(words[2..]))
+    ["clear", name, _, ..] => @change_device_or_group(name, parse_clear(words[2..]))
+    ["undo", name] => @act_on_device(name, :undo)
+    ["assign", name, group] => @act_on_device(name, :move(@group_id(group)))
+    ["unassign", name] => @act_on_device(name, :move(none))
     ["crash", "server"] => @act_on_server(:crash)
     ["restart", "server"] => @act_on_server(:restart)
-    ["wake", name] => @act(name, :wake)
-    ["sleep", name] => @act(name, :sleep)
-    ["crash", name] => @act(name, :crash)
-    ["restart", name] => @act(name, :restart)
-    ["reset", name] => @act(name, :reset)
-    ["deliver", name, number] => @act(name, :deliver(@serial(name, number)))
-    ["sync", name] => @sync(@id(name))
+    ["wake", name] => @act_on_device(name, :wake)
+    ["sleep", name] => @act_on_device(name, :sleep)
+    ["crash", name] => @act_on_device(name, :crash)
+    ["restart", name] => @act_on_device(name, :restart)
+    ["reset", name] => @act_on_device(name, :reset)
+    ["deliver", name, number] => @act_on_device(name, :deliver(@serial(name, number)))
+    ["sync", name] => @sync(@device_id(name))
     ["show"] => narration.status(@world)
     ["show", group] => narration.group_status(@world, @group_id(group))
     else => fail Problem.unknown_command
@@ -96,7 +96,7 @@ fn parse_clear(words: [Str]) -> Change {
 
 fn Player.is_taken(self, name: Str) -> Bool { name == "server" or @targets.has(name) }
 
-fn Player.id(self, name: Str) -> SensorId {
+fn Player.device_id(self, name: Str) -> SensorId {
   target = @targets.get(name) else fail Problem.unknown_device
   :device(id) = target else fail Problem.not_a_device
   id
@@ -109,21 +109,16 @@ fn Player.group_id(self, name: Str) -> GroupId {
 }
 
 fn Player.serial(self, name: Str, number: Str) -> Serial {
-  id = @id(name)
+  id = @device_id(name)
   serial = number.trim_prefix("#").to_int() else fail Problem.unknown_message
   if not @world.sensors[id].link.in_flight.has(serial) { fail Problem.unknown_message }
   serial
 }
 
-fn Player.act_on_server(edit self, action: ServerAction) -> Text {
-  obstacle = @world.apply_to_server(action)
-  "{narration.server_event(action, obstacle)}\n"
-}
-
-fn Player.change(edit self, name: Str, change: Change) -> Text {
+fn Player.change_device_or_group(edit self, name: Str, change: Change) -> Text {
   target = @targets.get(name) else fail Problem.unknown_name
   match target {
-    :device(id) => @apply(id, :change(change)).1
+    :device(id) => @apply_and_narrate(id, :change(change)).line
     :group(id) => {
       effect = @world.change_group(id, change)
       "{narration.group_event(@world, id, change, effect).join("\n")}\n"
@@ -131,9 +126,13 @@ fn Player.change(edit self, name: Str, change: Change) -> Text {
   }
 }
 
-fn Player.act(edit self, name: Str, action: Action) -> Text {
-  (_, line) = @apply(@id(name), action)
-  line
+fn Player.act_on_device(edit self, name: Str, action: Action) -> Text {
+  @apply_and_narrate(@device_id(name), action).line
+}
+
+fn Player.act_on_server(edit self, action: ServerAction) -> Text {
+  obstacle = @world.apply_to_server(action)
+  "{narration.server_event(action, obstacle)}\n"
 }
 
 // Wakes the device, and delivers each message of the exchange at once.
@@ -151,8 +150,8 @@ fn Player.sync(edit self, id: SensorId) -> Text {
   // It gets there without wiping the device.
   claim @world.sensors[id].link.reset_after == was.link.reset_after
 
-  (waking, first_line) = @apply(id, :wake)
-  var sent = waking.sent, lines = first_line
+  waking = @apply_and_narrate(id, :wake)
+  var sent = waking.effect.sent, lines = waking.line
   while sent is some(serial) {
     invariant id < @world.sensors.size and @world.is_server_up == (old @world).is_server_up
     invariant if are_up { @world.sensors[id].power is :awake }
@@ -166,15 +165,19 @@ fn Player.sync(edit self, id: SensorId) -> Text {
     invariant if sent is not none { hops > 0 } else if are_up { now.is_in_sync() }
     decreases hops
 
-    (effect, line) = @apply(id, :deliver(serial))
-    lines.add(line)
-    sent = effect.sent
+    delivery = @apply_and_narrate(id, :deliver(serial))
+    lines.add(delivery.line)
+    sent = delivery.effect.sent
   }
 
   lines
 }
 
-fn Player.apply(edit self, id: SensorId, action: Action) -> (Effect, Text) {
+// What an action on a device did, and the line to print for it.
+data Narrated { effect: Effect, line: Text }
+
+fn Player.apply_and_narrate(edit self, id: SensorId, action: Action) -> Narrated {
   effect = @world.apply(id, action)
-  (effect, "{narration.event(@world, id, action, effect)}\n")
+  line = "{narration.event(@world, id, action, effect)}\n"
+  Narrated { effect, line }
 }
