@@ -7,7 +7,7 @@ pub type Device {
 }
 
 // What a device did with a message.
-pub type Outcome = joined | applied | not_for_this_life | nothing_new
+pub type DeviceReaction = joined | applied | not_for_this_life | nothing_new
 
 // After a factory reset, `saved` is none. The nonce has to be freshly drawn.
 pub fn Device.boot(take saved: Report?, nonce: Nonce) -> Device { Device { nonce, saved } }
@@ -23,8 +23,8 @@ pub fn Device.check_in(self) -> ToServer {
   if @saved is some(saved) { :report(saved) } else { :hello(@nonce) }
 }
 
-// Returns the outcome and the reply.
-pub fn Device.receive(edit self, message: ToDevice) -> (Outcome, ToServer?) {
+// Returns the reaction and the reply.
+pub fn Device.receive(edit self, message: ToDevice) -> (DeviceReaction, ToServer?) {
   match message {
     :welcome(nonce, epoch) => {
       if nonce != @nonce { return (:not_for_this_life, none) }

@@ -1,8 +1,8 @@
 // One device, the server's record of it, and the messages between them. The caller plays the
 // network: it may deliver any message in flight, at any time, any number of times, or never.
-import ./device { Device }
+import ./device { Device, DeviceReaction }
 import ./protocol { Config, Epoch, Nonce, Report, Settings, ToDevice, ToServer }
-import ./server { Twin, Undone }
+import ./server { ServerReaction, Twin, Undone }
 import ./settings { Change }
 
 pub type Message = to_server(ToServer) | to_device(ToDevice)
@@ -10,8 +10,9 @@ pub type Message = to_server(ToServer) | to_device(ToDevice)
 // A link numbers its messages from 1, in the order that they're sent. The nodes never see this.
 pub type Serial = Int
 
-pub type Outcome = at_server(server.Outcome) | at_device(device.Outcome)
-pub data Delivery { outcome: Outcome, reply: Serial? }
+// What the node that received a message did with it.
+pub type Reaction = at_server(ServerReaction) | at_device(DeviceReaction)
+pub data Delivery { reaction: Reaction, reply: Serial? }
 
 pub type Link {
   pub readonly twin: Twin = Twin.new(),
@@ -312,7 +313,9 @@ pub fn Link.deliver(edit self, serial: Serial) -> Delivery {
   claim if (old self).is_in_sync() { @is_in_sync() }
 
   // Rule 6: they only come into sync as the server records a report.
-  claim if @is_in_sync() and not (old self).is_in_sync() { result.outcome is :at_server(:recorded) }
+  claim if @is_in_sync() and not (old self).is_in_sync() {
+    result.reaction is :at_server(:recorded)
+  }
 
   // Rule 6: each message of an exchange leads to the next, and the last leaves the two in sync.
   spec hops = (old self).hops_to_sync(serial)
@@ -329,7 +332,7 @@ pub fn Link.deliver(edit self, serial: Serial) -> Delivery {
     }
   }
 
-  (outcome, reply) = hand_over(@in_flight[serial], edit @twin, edit @device)
+  (reaction, reply) = hand_over(@in_flight[serial], edit @twin, edit @device)
   @newest_run = proof_only(max(@newest_run, @device.config().version))
   @last_epoch = proof_only(@device.saved?.epoch else @last_epoch)
   @last_heard = proof_only(
@@ -339,11 +342,11 @@ pub fn Link.deliver(edit self, serial: Serial) -> Delivery {
       @last_heard
     },
   )
-  message = reply else return Delivery { outcome, reply: none }
+  message = reply else return Delivery { reaction, reply: none }
   if echoed(message) is some(nonce) { @echoes.get_or_insert(nonce, 0) += 1 }
   @last_sent += 1
   @in_flight[@last_sent] = message
-  Delivery { outcome, reply: @last_sent }
+  Delivery { reaction, reply: @last_sent }
 }
 
 // The network has no more copies of this message.
@@ -387,15 +390,15 @@ pub spec fn Link.is_nearer(self, reply: Serial?, hops: Int) -> Bool {
   @is_in_sync() or (reply is some(next) and 0 < @hops_to_sync(next) < hops)
 }
 
-fn hand_over(message: Message, edit twin: Twin, edit sensor: Device) -> (Outcome, Message?) {
+fn hand_over(message: Message, edit twin: Twin, edit sensor: Device) -> (Reaction, Message?) {
   match message {
     :to_server(request) => {
-      (outcome, reply) = twin.receive(request)
-      (:at_server(outcome), reply.map(answer => Message.to_device(answer)))
+      (reaction, reply) = twin.receive(request)
+      (:at_server(reaction), reply.map(answer => Message.to_device(answer)))
     }
     :to_device(answer) => {
-      (outcome, reply) = sensor.receive(answer)
-      (:at_device(outcome), reply.map(request => Message.to_server(request)))
+      (reaction, reply) = sensor.receive(answer)
+      (:at_device(reaction), reply.map(request => Message.to_server(request)))
     }
   }
 }

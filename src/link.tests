@@ -56,7 +56,7 @@ test "a late update that overtakes a check-in carries the exchange on" {
   // The device reports version 1, which makes the check-in stale before it arrives.
   _ = link.deliver(late_update)
   _ = link.deliver(link.last_sent)
-  expect link.deliver(check_in) == Delivery { outcome: :at_server(:stale), reply: none }
+  expect link.deliver(check_in) == Delivery { reaction: :at_server(:stale), reply: none }
   for _ in 0..2 { _ = link.deliver(link.last_sent) }
   expect link.is_in_sync() and link.device.config() == config(2)
 }
@@ -73,7 +73,8 @@ test "an undo can cut an exchange short, and the next check-in finishes it" {
 
   // This would have drawn version 2, and then a report of it.
   _ = link.deliver(late_report)
-  expect link.deliver(link.last_sent) == Delivery { outcome: :at_device(:nothing_new), reply: none }
+  expect link.deliver(link.last_sent)
+    == Delivery { reaction: :at_device(:nothing_new), reply: none }
   expect not link.is_in_sync()
   expect link.talk() == 1 and link.is_in_sync()
 }

@@ -1,12 +1,12 @@
 // Puts what happens in a world, and how things stand, into words.
 import printf
 import unicode
-import ./link { Link, Message, Serial }
+import ./link { Link, Message, Reaction, Serial }
 import ./printing { settings_text }
 import ./protocol { Config, Report }
 import ./settings { Change }
 import ./world {
-  Action, Effect, GroupEffect, GroupId, Obstacle, Outcome, Sensor, SensorId, ServerAction, World,
+  Action, Effect, GroupEffect, GroupId, Obstacle, Sensor, SensorId, ServerAction, World,
 }
 
 // Describes an action that has just been applied to this sensor.
@@ -22,7 +22,7 @@ pub fn event(world: World, id: SensorId, action: Action, effect: Effect) -> Text
     :done => if action is :change(_) | :move(_) {
       line.add(": {wants_text(sensor, effect.is_new_version)}")
     }
-    :handled(outcome) => line.add(": {outcome_text(outcome)}")
+    :handled(reaction) => line.add(": {reaction_text(reaction)}")
     :blocked(obstacle) => line.add(": fails, {obstacle_text(obstacle)}")
   }
 
@@ -137,7 +137,7 @@ fn wants_text(sensor: Sensor, is_new_version: Bool) -> Text {
   "{verb} {config_text(sensor.link.twin.desired)}"
 }
 
-table outcome_text(outcome: link.Outcome) -> Str {
+table reaction_text(reaction: Reaction) -> Str {
   :at_server(:welcomed)          => "server issues an epoch"
   :at_server(:recorded)          => "server records it"
   :at_server(:nothing_new)       => "server knew that"

@@ -20,7 +20,7 @@ pub data UndoableChange { change: Change, own_before: Frozen<Settings>, desired_
 pub data Undone { change: Change, was_sent: Bool }
 
 // What the server did with a message.
-pub type Outcome = welcomed | recorded | nothing_new | stale
+pub type ServerReaction = welcomed | recorded | nothing_new | stale
 
 pub fn Twin.new() -> Twin { Twin {} }
 
@@ -68,8 +68,8 @@ fn is_before(a: Report, b: Report) -> Bool {
   a.epoch < b.epoch or (a.epoch == b.epoch and a.config.version < b.config.version)
 }
 
-// Returns the outcome and the reply.
-pub fn Twin.receive(edit self, message: ToServer) -> (Outcome, ToDevice?) {
+// Returns the reaction and the reply.
+pub fn Twin.receive(edit self, message: ToServer) -> (ServerReaction, ToDevice?) {
   match message {
     // This may be a late hello from a life that has ended, so `reported` has to stay as it is. Only
     // a report shows that a device took the epoch.

@@ -3,7 +3,7 @@
 // Whether an action fails is decided here alone, by `obstacle` and `server_obstacle`.
 import random
 import ./device { Device }
-import ./link { Link, Serial }
+import ./link { Link, Reaction, Serial }
 import ./protocol { Nonce, Settings }
 import ./rules
 import ./server { Undone }
@@ -49,7 +49,8 @@ pub type ServerAction = crash | restart
 // Why an action did nothing.
 pub type Obstacle = server_down | device_asleep | device_down | nothing_to_undo
 
-pub type Outcome = done | undid(Undone) | handled(link.Outcome) | blocked(Obstacle)
+// How an action on a device turned out.
+pub type Outcome = done | undid(Undone) | handled(Reaction) | blocked(Obstacle)
 pub data Effect { outcome: Outcome = :done, sent: Serial? = none, is_new_version: Bool = false }
 
 // An accepted change to a group names the members that it made a new version for.
@@ -188,7 +189,7 @@ pub fn World.apply(edit self, id: SensorId, action: Action) -> Effect {
     }
     :deliver(serial) => {
       delivery = sensor.link.deliver(serial)
-      return Effect { outcome: :handled(delivery.outcome), sent: delivery.reply }
+      return Effect { outcome: :handled(delivery.reaction), sent: delivery.reply }
     }
     :lose(serial) | :forget(serial) => sensor.link.forget(serial)
   }
