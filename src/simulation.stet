@@ -6,10 +6,10 @@ import ./agenda { Agenda }
 import ./link { Serial }
 import ./narration
 import ./network { Faults }
+import ./operator
 import ./rules
 import ./settings { Change }
 import ./tally { Tally }
-import ./setting_syntax { SettingName, SettingValue }
 import ./world { Action, Effect, GroupId, SensorId, ServerAction, World }
 
 part settling
@@ -205,9 +205,9 @@ fn random_gap(edit rng: Rng, rate: PerHour) -> Duration {
 
 fn Simulation.cause(edit self, trouble: Trouble) {
   match trouble {
-    :change(id) => _ = @act(id, :change(random_change(edit @rng)))
-    :change_group(id) => @change_group(id, random_group_change(edit @rng))
-    :move(id) => _ = @act(id, :move(random_group(edit @rng, @plan.groups)))
+    :change(id) => _ = @act(id, :change(operator.random_change(edit @rng)))
+    :change_group(id) => @change_group(id, operator.random_group_change(edit @rng))
+    :move(id) => _ = @act(id, :move(operator.random_group(edit @rng, @plan.groups)))
     :reset(id) => @rouse(id, :reset)
 
     // A crash that would fail is skipped, so it isn't traced or counted.
@@ -221,33 +221,6 @@ fn Simulation.cause(edit self, trouble: Trouble) {
       @agenda.schedule(@up_to(max_downtime), :restart_server)
     }
   }
-}
-
-fn random_change(edit rng: Rng) -> Change {
-  names: List<SettingName> = ["gain", "rate", "threshold"]
-  name = names[rng.below(names.size)]
-  if network.happens(edit rng, 10) { return :clear(Set.of([name])) }
-  :set(Map.of_pairs([(name, random_value(edit rng))]))
-}
-
-// A device soon has its own value for most of its three settings, so groups have two more.
-fn random_group_change(edit rng: Rng) -> Change {
-  choices: List<SettingName> = ["gain", "rate", "threshold", "low", "high"]
-  count = rng.between(1, 3)
-  names = rng.sample(choices, count)
-  if network.happens(edit rng, 10) { return :clear(Set.of(names)) }
-  :set(Map.of(names, name => (name, random_value(edit rng))))
-}
-
-fn random_value(edit rng: Rng) -> SettingValue {
-  // allow(slow-guard): it only checks one or two digits.
-  "{rng.between(1, 99)}"
-}
-
-// No group is as likely as any one of them.
-fn random_group(edit rng: Rng, groups: GroupCount) -> GroupId? {
-  drawn = rng.between(0, groups)
-  if drawn < groups { drawn } else { none }
 }
 
 fn Simulation.change_group(edit self, id: GroupId, change: Change) {
