@@ -1,10 +1,11 @@
 // The command line. This is the only module that reads or prints.
 import cli
 import io
+import ./gaps { PerHour }
 import ./narration
 import ./network { Faults, Percent, Span }
 import ./script
-import ./simulation { DeviceCount, GroupCount, PerHour, Plan, RunLength }
+import ./simulation { DeviceCount, GroupCount, Plan, RunLength }
 import ./setting_syntax
 
 // Rule 7: nothing draws on the real time or on real randomness, not even for a seed.

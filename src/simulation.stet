@@ -3,6 +3,7 @@
 // held up keep arriving after that.
 import random { Rng }
 import ./agenda { Agenda }
+import ./gaps { PerHour }
 import ./link { Serial }
 import ./narration
 import ./network { Faults }
@@ -22,8 +23,6 @@ const max_downtime = 2m
 // How long devices get to catch up, once the network has settled.
 pub const grace = awake_time
 
-// Events are timed in whole milliseconds, so they can't come more often than this.
-pub type PerHour = Int where 0 <= it <= 3_600_000
 pub type DeviceCount = Int where it >= 1
 pub type GroupCount = Int where it >= 0
 
@@ -187,20 +186,13 @@ fn Simulation.plan_trouble(edit self, trouble: Trouble, is_first: Bool = false) 
   }
 
   if rate == 0 { return }
-  var gap = random_gap(edit @rng, rate)
+  gap = if is_first {
+    gaps.random_first_gap(edit @rng, rate)
+  } else {
+    gaps.random_gap(edit @rng, rate)
+  }
 
-  // A run starts partway through a gap, and what's left of it is spread like the shorter of two.
-  if is_first { gap = min(gap, random_gap(edit @rng, rate)) }
   if @agenda.now + gap < @plan.duration { @agenda.schedule(gap, :trouble(trouble)) }
-}
-
-// A whole number of milliseconds, whose mean is an hour divided by the rate.
-fn random_gap(edit rng: Rng, rate: PerHour) -> Duration {
-  require rate > 0
-
-  // This rounds up or down at random, since always rounding down would speed up a high rate.
-  twice_the_mean = Duration.from_ms((2h / 1ms + rng.below(rate)) / rate)
-  network.time_between(edit rng, 1ms, twice_the_mean - 1ms)
 }
 
 fn Simulation.cause(edit self, trouble: Trouble) {
