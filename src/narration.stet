@@ -49,14 +49,11 @@ pub fn group_event(world: World, id: GroupId, change: Change, effect: GroupEffec
   lines.map(line => printf.replace_control_chars(line))
 }
 
-// Describes an action that has just been tried on the server, and what stopped it, if anything.
+// Describes an action that has just been tried on the server, and what stopped it, if anything. The
+// line ends with a newline.
 pub fn server_event(action: ServerAction, obstacle: Obstacle?) -> Text {
-  attempt = match action {
-    :crash => "server: crashes"
-    :restart => "server: restarts"
-  }
-
-  if obstacle is some(why) { "{attempt}: fails, {obstacle_text(why)}" } else { attempt }
+  why = obstacle else return "{server_action_text(action)}\n"
+  "{server_action_text(action)}: fails, {obstacle_text(why)}\n"
 }
 
 // The time since the start of a run, as in 01:02:03.456.
@@ -117,6 +114,11 @@ fn action_text(world: World, pair: Link, action: Action) -> Text {
     :lose(serial) => "#{serial} is lost"
     :forget(serial) => "#{serial} is forgotten"
   }
+}
+
+table server_action_text(action: ServerAction) -> Str {
+  :crash   => "server: crashes"
+  :restart => "server: restarts"
 }
 
 fn change_text(change: Change) -> Text {

@@ -132,7 +132,7 @@ fn Player.act_on_device(edit self, name: Str, action: Action) -> Text {
 
 fn Player.act_on_server(edit self, action: ServerAction) -> Text {
   obstacle = @world.apply_to_server(action)
-  "{narration.server_event(action, obstacle)}\n"
+  narration.server_event(action, obstacle)
 }
 
 // Wakes the device, and delivers each message of the exchange at once.

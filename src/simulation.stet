@@ -230,7 +230,7 @@ fn Simulation.bring_server_up(edit self) {
 
 fn Simulation.act_on_server(edit self, action: ServerAction) {
   obstacle = @world.apply_to_server(action)
-  @note(narration.server_event(action, obstacle))
+  if @is_traced { @note(narration.server_event(action, obstacle).trim_end()) }
 }
 
 // Each device has one alarm, so this replaces any that's set.
