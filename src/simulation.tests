@@ -1,4 +1,15 @@
+// The times and rates that these tests expect come from NOTES.md, and not from the simulation's
+// constants.
 import ./network { Percent }
+import ./trace_reader { Line, parse_line, spells }
+
+type Minutes = Int where 0 <= it <= 15
+type Rate = Int where 0 <= it <= 120
+
+// One device and no trouble.
+fn calm_plan(duration: RunLength) -> Plan {
+  Plan { seed: 1, devices: 1, duration, faults: Faults {}, changes: 0, crashes: 0, resets: 0 }
+}
 
 fn rough_plan(seed: Int) -> Plan {
   Plan {
@@ -16,6 +27,52 @@ fn traced(plan: Plan) -> (Ending, Text) {
   var lines = ""
   ending = run(plan, true, text => lines.add(text))
   (ending, lines)
+}
+
+fn trace_lines(plan: Plan) -> List<Line> {
+  traced(plan).1.lines().map(line => parse_line(line) else panic("not a line of a trace"))
+}
+
+fn tally_of(plan: Plan) -> Tally {
+  run(plan, false, _ => {}).tally
+}
+
+// Leaves the devices asleep until the network settles, so that even the longest run is quick.
+fn run_asleep(plan: Plan) -> Ending {
+  var simulation = Simulation.new(plan, false)
+  while simulation.agenda.next() is some(event) {
+    if simulation.is_settled or event is not :alarm(_, _) { simulation.handle(event) }
+  }
+
+  simulation.ending()
+}
+
+// Watches a run from outside, for the last moment at which its devices all came into sync.
+fn time_of_sync(plan: Plan) -> Duration {
+  var simulation = Simulation.new(plan, false), synced_at = 0s
+  while simulation.agenda.next() is some(event) {
+    for sensor in simulation.world.sensors {
+      twin = sensor.link.twin
+      if twin.reported != sensor.link.device.saved or twin.reported?.config != twin.desired {
+        synced_at = simulation.agenda.now
+      }
+    }
+
+    simulation.handle(event)
+  }
+
+  synced_at
+}
+
+fn is_within_a_tenth(count: Int, expected: Int) -> Bool {
+  (count - expected).abs() * 10 <= expected
+}
+
+// Whether the times come within a tenth of both 0 and the limit, and none is over it.
+fn ranges_up_to(times: [Duration], limit: Duration) -> Bool {
+  times.any(time => time < limit / 10)
+    and times.any(time => time > limit * 9 / 10)
+    and times.all(time => time <= limit)
 }
 
 test "a seed repeats its run, traced or not, and another seed doesn't" {
@@ -53,9 +110,6 @@ test "devices that never got a message through catch up once the network settles
   expect ending.catch_up_time is some(time) and 100ms <= time <= 2.5s
 }
 
-type Minutes = Int where 0 <= it <= 15
-type Rate = Int where 0 <= it <= 120
-
 test "every run ends in sync, within five hops of settling" (
   seed: Int,
   duration: Minutes,
@@ -82,58 +136,6 @@ test "a device that's behind at the deadline fails the run, even if it catches u
   }
 
   expect simulation.is_in_sync() and simulation.ending().catch_up_time is none
-}
-
-// The tests below read the trace, as a user would. Their numbers come from NOTES.md, and not from
-// the simulation's constants.
-data Line { at: Duration, node: Text, text: Text }
-
-fn trace_lines(plan: Plan) -> List<Line> {
-  traced(plan).1.lines().map(line => parse_line(line) else panic("not a line of a trace"))
-}
-
-// Reads a line such as "01:02:03.456 sensor1: sleeps".
-fn parse_line(line: Str) -> Line? {
-  (clock, some(rest)) = line.cut(' ') else return none
-  (node, some(text)) = rest.cut_text(": ") else return none
-  [hours, minutes, ms] =
-    clock.replace(".", "").split(':').filter_map(part => part.to_int()) else return none
-  Line { at: 1h * hours + 1m * minutes + 1ms * ms, node, text }
-}
-
-type State = awake | asleep | down
-
-// The state that this line puts its node in, if any.
-fn Line.state(self) -> State? {
-  match @text.cut(';').0 {
-    "wakes" | "restarts" | "is factory reset" => :awake
-    "sleeps" => :asleep
-    "crashes" => :down
-    else => none
-  }
-}
-
-// How long the node stayed in this state, each time that it entered it.
-fn spells(lines: [Line], node: Str, state: State) -> List<Duration> {
-  turns = lines.filter(line => line.node == node and line.state() is not none)
-  var lengths = List<Duration>()
-  for i in 1..turns.size {
-    if turns[i - 1].state() == state { lengths.push(turns[i].at - turns[i - 1].at) }
-  }
-
-  lengths
-}
-
-// Whether the times come within a tenth of both 0 and the limit, and none is over it.
-fn ranges_up_to(times: [Duration], limit: Duration) -> Bool {
-  times.any(time => time < limit / 10)
-    and times.any(time => time > limit * 9 / 10)
-    and times.all(time => time <= limit)
-}
-
-// One device and no trouble.
-fn calm_plan(duration: RunLength) -> Plan {
-  Plan { seed: 1, devices: 1, duration, faults: Faults {}, changes: 0, crashes: 0, resets: 0 }
 }
 
 test "a device sleeps for up to 10 minutes" {
@@ -208,14 +210,6 @@ test "after settling nothing fails, and each device checks in five times and the
   }
 }
 
-fn tally_of(plan: Plan) -> Tally {
-  run(plan, false, _ => {}).tally
-}
-
-fn is_within_a_tenth(count: Int, expected: Int) -> Bool {
-  (count - expected).abs() * 10 <= expected
-}
-
 // Crashes are rare here, since a node that's down can't crash again.
 test "each rate causes its own kind of trouble, that many times an hour" {
   (changes, crashes, resets) = each((3, 0, 0), (0, 2, 0), (0, 0, 3), (5, 2, 3))
@@ -236,23 +230,6 @@ test "a run that's shorter than the gap between troubles still gets its share" {
 test "a rate holds even if its gaps are only a millisecond or two" {
   rate = each(1_300_000, 1_900_000, 2_500_000, 3_600_000)
   expect is_within_a_tenth(tally_of(Plan { ..calm_plan(3.6s), changes: rate }).changes, rate / 1000)
-}
-
-// Watches a run from outside, for the last moment at which its devices all came into sync.
-fn time_of_sync(plan: Plan) -> Duration {
-  var simulation = Simulation.new(plan, false), synced_at = 0s
-  while simulation.agenda.next() is some(event) {
-    for sensor in simulation.world.sensors {
-      twin = sensor.link.twin
-      if twin.reported != sensor.link.device.saved or twin.reported?.config != twin.desired {
-        synced_at = simulation.agenda.now
-      }
-    }
-
-    simulation.handle(event)
-  }
-
-  synced_at
 }
 
 test "the time to sync ends when the server knows that the last device has caught up" (seed: Int) {
@@ -298,16 +275,6 @@ test "the operator sets and clears each of three settings" {
   for name in ["gain", "rate", "threshold"] {
     expect lines.contains("operator sets {name}=") and lines.contains("operator clears {name}")
   }
-}
-
-// Leaves the devices asleep until the network settles, so that even the longest run is quick.
-fn run_asleep(plan: Plan) -> Ending {
-  var simulation = Simulation.new(plan, false)
-  while simulation.agenda.next() is some(event) {
-    if simulation.is_settled or event is not :alarm(_, _) { simulation.handle(event) }
-  }
-
-  simulation.ending()
 }
 
 test "a run that's accepted has time to catch up before the clock runs out" {
