@@ -110,22 +110,37 @@ test "devices that never got a message through catch up once the network settles
   expect ending.catch_up_time is some(time) and 100ms <= time <= 2.5s
 }
 
-test "every run ends in sync, within five hops of settling" (
+test "every run ends in sync within five hops, having made just the versions that it shows" (
   seed: Int,
   duration: Minutes,
   chances: (Percent, Percent, Percent),
   max_delay: Minutes,
-  rates: (Rate, Rate, Rate),
+  rates: (Rate, Rate, Rate, Rate),
 ) {
+  (devices, groups): (DeviceCount, GroupCount) = each((2, 0), (3, 2))
   (loss, repeat, delay) = chances
-  (changes, crashes, resets) = rates
+  (changes, moves, crashes, resets) = rates
   faults = Faults { loss, repeat, delay, max_delay: 1m * max_delay }
-  plan = Plan { seed, devices: 2, duration: 1m * duration, faults, changes, crashes, resets }
-  ending = run(plan, false, _ => {})
-  expect ending.catch_up_time is some(time) and time <= network.max_latency * 5
-  expect ending.world.sensors.all(sensor => sensor.link.in_flight.is_empty())
-  expect ending.world.sensors.sum(sensor => sensor.link.device.config().version)
-    == ending.tally.changes
+  plan = Plan {
+    seed,
+    devices,
+    groups,
+    duration: 1m * duration,
+    faults,
+    changes,
+    moves,
+    crashes,
+    resets,
+  }
+
+  (traced_ending, lines) = traced(plan)
+  for ending in [traced_ending, run(plan, false, _ => {})] {
+    expect ending.catch_up_time is some(time) and time <= 2.5s
+    expect ending.world.sensors.all(sensor => sensor.link.in_flight.is_empty())
+    versions = ending.world.sensors.sum(sensor => sensor.link.device.config().version)
+    expect versions == lines.count(": wants")
+    if groups == 0 { expect versions == ending.tally.changes }
+  }
 }
 
 test "a device that's behind at the deadline fails the run, even if it catches up later" {
@@ -319,29 +334,4 @@ test "a run with groups makes every kind of change and move, and its tally agree
   changes = asked.filter(line => line.node == "group2").map(line => line.text.cut(':').0)
   expect changes.any(text => text.starts_with("operator clears"))
   for count in 1..=3 { expect changes.any(text => text.count("=") == count) }
-}
-
-test "every run with groups ends in sync, having made no version that its trace doesn't show" (
-  seed: Int,
-  chances: (Percent, Percent, Percent),
-  rates: (Rate, Rate, Rate, Rate),
-) {
-  (loss, repeat, delay) = chances
-  (changes, moves, crashes, resets) = rates
-  faults = Faults { loss, repeat, delay, max_delay: 5m }
-  (ending, lines) = traced(Plan {
-    seed,
-    devices: 3,
-    groups: 2,
-    duration: 5m,
-    faults,
-    changes,
-    moves,
-    crashes,
-    resets,
-  })
-
-  expect ending.catch_up_time is some(time) and time <= 2.5s
-  expect ending.world.sensors.sum(sensor => sensor.link.device.config().version)
-    == lines.count(": wants")
 }
