@@ -25,7 +25,7 @@ pub table Problem | message: LogLine {
 // What a name stands for.
 type Target = device(SensorId) | group(GroupId)
 
-pub type Player { world: World, targets: Map<Text, Target> = Map() }
+pub type Player { pub readonly world: World, targets: Map<Text, Target> = Map() }
 
 // The seed only chooses the nonces.
 pub fn Player.new() -> Player { Player { world: World.new(random.new(0)) } }
