@@ -33,34 +33,40 @@ data ModelDevice {
   versions: List<Values> = [blank],
   newest_run: Int = 0,
   own_before: Values? = none,  // This is none if there's nothing to undo.
-  last_change: Text = "",      // As it was typed.
+  last_change: Text = "",      // As an undo prints it.
   sent: Set<Int> = Set(),      // The versions that were seen on the network.
 }
 
 data Model { devices: List<ModelDevice>, groups: List<Values> }
 
-// As in "set low=1 high=0". The settings aren't in the order that they're printed in brackets.
-fn Edit.typed(self) -> Text {
+fn Edit.verb(self) -> Str {
+  if self is :set(_, _, _) { "set" } else { "clear" }
+}
+
+// The settings that it names, with `separator` before each value. They aren't in the order that
+// they're printed in brackets.
+fn Edit.named(self, separator: Str) -> Text {
   var named = List<Text>()
   for setting in Setting.all.reversed() {
     match self {
       :set(x, y, z) => if [x, y, z][Int(setting)] is some(on) {
-        named.push("{setting.name}={if on { 1 } else { 0 }}")
+        named.push("{setting.name}{separator}{if on { 1 } else { 0 }}")
       }
       :clear(x, y, z) => if [x, y, z][Int(setting)] { named.push(setting.name) }
     }
   }
 
-  verb = if self is :set(_, _, _) { "set" } else { "clear" }
-  "{verb} {named.join(" ")}".trim_end()
+  named.join(" ")
 }
 
-// Returns the edit's line of script, and what's printed of it. It's none if it names no setting.
-pub fn Edit.words(self, target: Str) -> (Text, Text)? {
-  typed = @typed()
-  (verb, some(named)) = typed.cut(' ') else return none
-  ("{verb} {target} {named.replace("=", " ")}", "{target}: operator {verb}s {named}")
+// As in "set a low 1 high 0". It's none if it names no setting.
+pub fn Edit.script_line(self, target: Str) -> Text? {
+  typed = @named(" ")
+  if typed.is_empty() { none } else { "{@verb()} {target} {typed}" }
 }
+
+// As in "a: operator sets low=1 high=0".
+fn Edit.printed(self, target: Str) -> Text { "{target}: operator {@verb()}s {@named("=")}" }
 
 fn Edit.apply(self, edit values: Values) {
   for i in 0..3 {
@@ -98,7 +104,7 @@ fn Model.accept(edit self, step: Step) -> Text {
   match step {
     :edit_device(name, change) => {
       @devices[Int(name)].own_before = @devices[Int(name)].own
-      @devices[Int(name)].last_change = change.typed()
+      @devices[Int(name)].last_change = "{change.verb()} {change.named("=")}"
       change.apply(edit @devices[Int(name)].own)
       ": {@rework(name, true)}"
     }
@@ -125,30 +131,34 @@ fn Model.accept(edit self, step: Step) -> Text {
   }
 }
 
-// The line of script for an operator's step, and the words that are printed for it.
-fn Step.order(self) -> (Text, Text)? {
+// This is none if there's nothing to type, as for a message that was never sent.
+fn Step.script_line(self, played: World) -> Text? {
   match self {
-    :edit_device(name, change) => change.words(name.name)
-    :edit_group(group, change) => change.words(group.name)
-    :undo(name) => ("undo {name.name}", "{name.name}: operator undoes its last change")
-    :move(name, some(group)) =>
-      ("assign {name.name} {group.name}", "{name.name}: operator assigns it to {group.name}")
-    :move(name, none) => ("unassign {name.name}", "{name.name}: operator unassigns it")
-    else => none
-  }
-}
-
-// The line of script for any other step.
-fn Step.trouble(self, played: World) -> Text {
-  match self {
+    :edit_device(name, change) => change.script_line(name.name)
+    :edit_group(group, change) => change.script_line(group.name)
+    :undo(name) => "undo {name.name}"
+    :move(name, some(group)) => "assign {name.name} {group.name}"
+    :move(name, none) => "unassign {name.name}"
     :sync(name) => "sync {name.name}"
     :restart(name) => "restart {name.name}"
     :reset(name) => "reset {name.name}"
     :deliver(name, back) => {
       sent = played.sensors[Int(name)].link.last_sent
-      if sent > 0 { "deliver {name.name} {sent - back % sent}" } else { "" }
+      if sent > 0 { "deliver {name.name} {sent - back % sent}" } else { none }
     }
-    else => ""
+    :blip => none
+  }
+}
+
+// What's printed first for an operator's step. It's none for any other step.
+fn Step.operator_words(self) -> Text? {
+  match self {
+    :edit_device(name, change) => change.printed(name.name)
+    :edit_group(group, change) => change.printed(group.name)
+    :undo(name) => "{name.name}: operator undoes its last change"
+    :move(name, some(group)) => "{name.name}: operator assigns it to {group.name}"
+    :move(name, none) => "{name.name}: operator unassigns it"
+    :sync(_) | :restart(_) | :reset(_) | :deliver(_, _) | :blip => none
   }
 }
 
@@ -192,11 +202,12 @@ fn expect_same_as_model(steps: [Step]) {
   var model = Model { devices: List.filled(3, ModelDevice {}), groups: [blank, blank] }
   var is_down = false
   for step in steps {
-    if step.order() is some((line, words)) {
-      outcome = if is_down { ": fails, the server is down" } else { model.accept(step) }
-      expect player.play(line) == "{words}{outcome}\n"
-    } else {
-      _ = player.play(step.trouble(player.world))
+    if step.script_line(player.world) is some(line) {
+      output = player.play(line)
+      if step.operator_words() is some(words) {
+        outcome = if is_down { ": fails, the server is down" } else { model.accept(step) }
+        expect output == "{words}{outcome}\n"
+      }
     }
 
     is_down = step is :blip

@@ -33,7 +33,7 @@ test "no comment can be taken for a part of any change" (
   is_group: Bool,
   is_server_up: Bool,
 ) {
-  (line, _) = change.words(if is_group { "cold" } else { "a" }) else return
+  line = change.script_line(if is_group { "cold" } else { "a" }) else return
   remark = "{if is_spaced { "# " } else { "#" }}{comment.map(word => word.name).join(" ")}"
   var player = player_with_group(is_server_up)
   expect player.attempt("{line} {remark}") is none
