@@ -7,11 +7,13 @@ set -eu
 "$PROGRAM" run --seed 5 --trace > second
 cmp first second
 
-# Many seeds, on a network that's much worse than the default.
-for seed in $(seq 100); do
-  "$PROGRAM" run --seed "$seed" --duration 2h --loss 40 --repeat 60 --delay 60 --max-delay 1h \
-    --changes 30 --crashes 10 --resets 20 > out || { echo "seed $seed failed"; exit 1; }
-done
+# Runs this seed, with any other options, on a network that's much worse than the default.
+rough_run() {
+  "$PROGRAM" run --duration 2h --loss 40 --repeat 60 --delay 60 --max-delay 1h \
+    --changes 30 --crashes 10 --resets 20 --seed "$@" > out || { echo "seed $* failed"; exit 1; }
+}
+
+for seed in $(seq 100); do rough_run "$seed"; done
 
 # A large fleet, a year, the highest rates and a delay of thousands of years.
 "$PROGRAM" run --devices 10000 --duration 30m > out
@@ -21,11 +23,7 @@ test "$(grep -c ' yes' out)" = 10000
 "$PROGRAM" run --duration 1h --max-delay 300000000h > out
 
 # The same with groups, from one that has every device to more than there are devices.
-for seed in $(seq 50); do
-  "$PROGRAM" run --seed "$seed" --duration 2h --loss 40 --repeat 60 --delay 60 --max-delay 1h \
-    --changes 30 --crashes 10 --resets 20 --groups $((seed % 4 + 1)) --moves 30 > out \
-    || { echo "seed $seed failed with groups"; exit 1; }
-done
+for seed in $(seq 50); do rough_run "$seed" --groups $((seed % 4 + 1)) --moves 30; done
 
 for groups in 1 20000; do
   "$PROGRAM" run --devices 10000 --groups "$groups" --duration 30m > out
