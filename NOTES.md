@@ -24,9 +24,6 @@
 ## Other rules
 Of the server and its devices:
 - The server never speaks first. A change waits for the device's next check-in.
-- The server learns of a reset from the new life's first report. Until then it shows the old life's.
-- A device is "in sync" when it has joined, runs the desired version, and the server holds that very
-  report.
 - A device that has never reported is neither "in sync" nor "confirmed", even if nothing was ever set.
 - A change or a move that's refused while the server is down isn't tried again.
 - Restoring the server's storage from a backup isn't covered.
