@@ -33,8 +33,8 @@ Of the server and its devices:
 
 Of `play`:
 - A `set` or `clear` on a device makes a version even if it alters no value, and is then the change
-  that an undo takes back. If that change was sent, the undo stays at its version whenever the
-  settings come out the same. It still warns, and prints "wants", never "still wants".
+  that an undo takes back. An accepted undo always prints "wants", never "still wants", and warns of
+  a sent change, even if the settings come out the same and the version stays.
 - Crashing a device or a server that's down fails, and the script goes on. Any node can be restarted
   while it's up.
 - There's no gateway, so a delivery to a sleeping device fails.
