@@ -5,8 +5,8 @@ import ./gaps { PerHour }
 import ./narration
 import ./network { Faults, Percent, Span }
 import ./script
-import ./simulation { DeviceCount, GroupCount, Plan, RunLength }
 import ./setting_syntax
+import ./simulation { DeviceCount, GroupCount, Plan, RunLength }
 
 // Rule 7: nothing draws on the real time or on real randomness, not even for a seed.
 claim never uses Clock

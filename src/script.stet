@@ -4,8 +4,8 @@ import random
 import ./link { Serial }
 import ./narration
 import ./protocol { Settings }
-import ./settings { Change }
 import ./setting_syntax { SettingName }
+import ./settings { Change }
 import ./world { Action, Effect, GroupId, SensorId, ServerAction, World }
 
 pub table Problem | message: LogLine {

@@ -1,6 +1,6 @@
 // A server and its devices, any of which may be off. Scripts and random runs both drive this, and
 // can only change a Link through `apply` and `change_group`, so their claims hold for all they do.
-// Whether an action fails is decided here alone, by `obstacle` and `server_obstacle`.
+// Whether an action fails is decided in this module alone.
 import random
 import ./device { Device }
 import ./link { Link, Reaction, Serial }
